@@ -1,0 +1,94 @@
+// So few levels make ties and plateaus common.
+type Level = Int where 0 <= it <= 5
+
+fn tally_of(degrees: [Int]) -> Tally {
+  var tally = Tally {}
+  for degree in degrees { tally.add(Celsius(degree)) }
+  tally
+}
+
+fn tally_with(counts: [(Int, Int)], unpaired: [Int]) -> Tally {
+  var tally = Tally {}
+  for (swing, cycles) in counts { tally.counts[Celsius(swing)] = cycles }
+  for degree in unpaired { tally.unpaired.push(Celsius(degree)) }
+  tally
+}
+
+// The textbook method, on the whole series at once: keep the turning points, and then remove any
+// swing that's no larger than both of its neighbors. It works from the end, unlike the real code.
+fn slow_tally(degrees: [Int]) -> Tally {
+  var levels = copy degrees
+  levels.dedup()
+  var points = List<Int>()
+  for at, level in levels {
+    is_end = at == 0 or at == levels.size - 1
+    if is_end or (levels[at - 1] < level) == (levels[at + 1] < level) { points.push(level) }
+  }
+
+  var counts = Map<Int, Int>()
+  while last_inner_swing(points) is some(at) {
+    counts.increment((points[at] - points[at + 1]).abs())
+    points.remove_range(at, at + 2)
+  }
+
+  tally_with(counts.map((swing, cycles) => (swing, cycles)), points)
+}
+
+fn last_inner_swing(points: [Int]) -> Int? {
+  for at in reverse 1..points.size - 2 {
+    swing = (points[at] - points[at + 1]).abs()
+    before = (points[at - 1] - points[at]).abs()
+    after = (points[at + 1] - points[at + 2]).abs()
+    if swing <= before and swing <= after { return at }
+  }
+
+  none
+}
+
+test "the example in ASTM E1049 has one whole cycle" {
+  expect tally_of([-2, 1, -3, 5, -1, 3, -4, 4, -2])
+    == tally_with([(4, 1)], [-2, 1, -3, 5, -4, 4, -2])
+}
+
+test "steady and rising temperatures make no cycle" {
+  expect tally_of([]) == Tally {}
+  expect tally_of([20, 20, 20]) == tally_with([], [20])
+  expect tally_of([20, 20, 90, 90, 300]) == tally_with([], [20, 300])
+}
+
+test "a swing that just reaches its neighbors is a cycle" {
+  expect tally_of([20, 500, 20, 500, 20, 500]) == tally_with([(480, 2)], [20, 500])
+}
+
+test "the widest swing is counted" {
+  var tally = Tally {}
+  for _ in 0..2 {
+    tally.add(-273.15)
+    tally.add(5000)
+  }
+
+  expect tally.counts.get(5273.15) == 1
+}
+
+test "a cycle that starts in one tally ends in the next" {
+  var tally = tally_of([0, 500, 400])
+  tally.append(tally_of([300, 20, 540]))
+  expect tally == tally_with([(480, 1)], [0, 540])
+}
+
+test "counting agrees with the textbook method" (levels: List<Level>) {
+  degrees = levels.map(level => Int(level))
+  expect tally_of(degrees) == slow_tally(degrees)
+}
+
+test "every short series gives the same tally, wherever it's cut" {
+  for number in 0..4.pow(6) {
+    degrees = List.filled_by(6, digit => number / 4.pow(digit) % 4)
+    expected = slow_tally(degrees)
+    for cut in 0..=degrees.size {
+      var tally = tally_of(degrees[..cut])
+      tally.append(tally_of(degrees[cut..]))
+      expect tally == expected
+    }
+  }
+}
