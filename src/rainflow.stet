@@ -1,5 +1,6 @@
 // Rainflow counting by the four-point method. A peak and a valley make a cycle once the turning
 // points on either side of them reach at least as far.
+part rainflow_rules, proofs/rainflow
 
 pub type Celsius = Decimal(2)
 
@@ -15,6 +16,19 @@ pub type Tally {
   pub readonly counts: Map<Swing, Int> = Map(),
   // The first temperature, the peaks and valleys that aren't in a cycle yet, and the latest one.
   pub readonly unpaired: List<Temperature> = [],
+}
+  claim is_settled(@unpaired)
+  claim every _, cycles in @counts { cycles > 0 }
+
+pub spec fn Tally.cycles(self, swing: Swing) -> Int { @counts.get(swing) else 0 }
+
+// Whether this is what one run over these temperatures gives.
+pub spec fn Tally.is_count_of(self, temperatures: [Temperature]) -> Bool {
+  opaque
+
+  @unpaired == unpaired_after([], temperatures) and every swing: Swing {
+    @cycles(swing) == cycles_in([], temperatures).count_of(swing)
+  }
 }
 
 // Whether the temperature went straight through `middle`, which is then no peak or valley.
@@ -33,7 +47,27 @@ fn is_nested(
 }
 
 pub fn Tally.add(edit self, temperature: Temperature) {
+  claim every series: List<Temperature> {
+    if (old self).is_count_of(series) { @is_count_of(series + [temperature]) }
+  } by {
+    run_one_more([], series, temperature)
+  }
+
+  claim @unpaired == with_point(old @unpaired, temperature)
+  claim every swing: Swing {
+    @cycles(swing)
+      == (old self).cycles(swing) + closed_by(old @unpaired, temperature).count_of(swing)
+  }
+
   loop {
+    invariant is_settled(@unpaired)
+    invariant every _, cycles in @counts { cycles > 0 }
+    invariant with_point(@unpaired, temperature) == with_point(old @unpaired, temperature)
+    invariant every swing: Swing {
+      (@counts.get(swing) else 0) + closed_by(@unpaired, temperature).count_of(swing)
+        == (old self).cycles(swing) + closed_by(old @unpaired, temperature).count_of(swing)
+    }
+
     size = @unpaired.size
     if size < 2 { break }
     start = @unpaired[size - 2]
@@ -54,6 +88,35 @@ pub fn Tally.add(edit self, temperature: Temperature) {
 // Goes on with the temperatures that `later` counted. Only its unpaired points can still pair with
 // ours, so its cycles are just added.
 pub fn Tally.append(edit self, later: Tally) {
-  for temperature in later.unpaired { @add(temperature) }
-  for swing, cycles in later.counts { @counts.get_or_insert(swing, 0) += cycles }
+  // Joining two tallies gives exactly the tally of one run over both series.
+  claim every first: List<Temperature> {
+    every second: List<Temperature> {
+      if (old self).is_count_of(first) and later.is_count_of(second) {
+        @is_count_of(first + second)
+      }
+    }
+  }
+
+  for at, temperature in later.unpaired {
+    invariant @unpaired == unpaired_after(old @unpaired, later.unpaired[..at])
+    invariant every swing: Swing {
+      @cycles(swing)
+        == (old self).cycles(swing) + cycles_in(old @unpaired, later.unpaired[..at]).count_of(swing)
+    }
+
+    @add(temperature)
+  }
+
+  @add_counts(later.counts)
+  proof append_is_one_run(old self, later, self)
+}
+
+fn Tally.add_counts(edit self, counts: Map<Swing, Int>) {
+  proved require every _, cycles in counts { cycles > 0 }
+  claim @unpaired == old @unpaired
+  claim every swing: Swing {
+    @cycles(swing) == (old self).cycles(swing) + (counts.get(swing) else 0)
+  }
+
+  for swing, cycles in counts { @counts.get_or_insert(swing, 0) += cycles }
 }
