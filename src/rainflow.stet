@@ -22,6 +22,9 @@ pub type Tally {
 
 pub spec fn Tally.cycles(self, swing: Swing) -> Int { @counts.get(swing) else 0 }
 
+// The number of temperatures that are in a cycle or unpaired.
+pub spec fn Tally.points(self) -> Int { 2 * @counts.values().sum() + @unpaired.size }
+
 // Whether this is what one run over these temperatures gives.
 pub spec fn Tally.is_count_of(self, temperatures: [Temperature]) -> Bool {
   opaque
@@ -29,6 +32,12 @@ pub spec fn Tally.is_count_of(self, temperatures: [Temperature]) -> Bool {
   @unpaired == unpaired_after([], temperatures) and every swing: Swing {
     @cycles(swing) == cycles_in([], temperatures).count_of(swing)
   }
+}
+
+pub fn Tally.new() -> Tally {
+  claim result.is_count_of([]) and result.points() == 0
+
+  Tally {}
 }
 
 // Whether the temperature went straight through `middle`, which is then no peak or valley.
@@ -53,6 +62,7 @@ pub fn Tally.add(edit self, temperature: Temperature) {
     run_one_more([], series, temperature)
   }
 
+  claim @points() <= (old self).points() + 1
   claim @unpaired == with_point(old @unpaired, temperature)
   claim every swing: Swing {
     @cycles(swing)
@@ -61,6 +71,7 @@ pub fn Tally.add(edit self, temperature: Temperature) {
 
   loop {
     invariant is_settled(@unpaired)
+    invariant 2 * @counts.values().sum() + @unpaired.size <= (old self).points()
     invariant every _, cycles in @counts { cycles > 0 }
     invariant with_point(@unpaired, temperature) == with_point(old @unpaired, temperature)
     invariant every swing: Swing {
@@ -97,7 +108,10 @@ pub fn Tally.append(edit self, later: Tally) {
     }
   }
 
+  claim @points() <= (old self).points() + later.points()
+
   for at, temperature in later.unpaired {
+    invariant @points() <= (old self).points() + at
     invariant @unpaired == unpaired_after(old @unpaired, later.unpaired[..at])
     invariant every swing: Swing {
       @cycles(swing)
@@ -114,6 +128,7 @@ pub fn Tally.append(edit self, later: Tally) {
 fn Tally.add_counts(edit self, counts: Map<Swing, Int>) {
   proved require every _, cycles in counts { cycles > 0 }
   claim @unpaired == old @unpaired
+  claim @counts.values().sum() == old @counts.values().sum() + counts.values().sum()
   claim every swing: Swing {
     @cycles(swing) == (old self).cycles(swing) + (counts.get(swing) else 0)
   }

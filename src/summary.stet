@@ -1,0 +1,84 @@
+// All that's kept of one sensor's readings over one period.
+import ./period { Period, Reading }
+import ./rainflow { Tally, Temperature }
+
+// Names are compared exactly as they're spelled.
+pub type Sensor = Text where it.size > 0, "is empty"
+
+pub type Summary {
+  pub readonly sensor: Sensor,
+  pub readonly period: Period,
+  pub readonly tally: Tally,
+}
+  // Each cycle uses up two readings, and each unpaired point one.
+  claim @tally.points() <= @period.readings
+
+// Why two sets of readings can't be combined.
+pub type Refusal = different_sensors | overlap
+
+spec fn temperatures_of(series: [Reading]) -> [Temperature] {
+  series.map(reading => reading.temperature)
+}
+
+// Whether this is what one run over these readings gives.
+pub spec fn Summary.is_summary_of(self, series: [Reading]) -> Bool {
+  opaque
+
+  @period.is_period_of(series) and @tally.is_count_of(temperatures_of(series))
+}
+
+pub fn Summary.new(sensor: Sensor, reading: Reading) -> Summary {
+  claim result.sensor == sensor and result.is_summary_of([reading])
+
+  var tally = Tally()
+  tally.add(reading.temperature)
+  prove temperatures_of([reading]) == [] + [reading.temperature]
+  Summary { sensor, period: Period(reading), tally }
+}
+
+// Fails unless readings of this sensor that start at this time can come next.
+fn Summary.check_next(self, sensor: Str, start: Moment) {
+  if sensor != @sensor { fail Refusal.different_sensors }
+  if start <= @period.last { fail Refusal.overlap }
+}
+
+pub fn Summary.add(edit self, sensor: Str, reading: Reading) {
+  claim succeeds == (sensor == old @sensor and reading.time > old @period.last)
+  claim @sensor == old @sensor
+  claim every series: List<Reading> {
+    if succeeds and (old self).is_summary_of(series) { @is_summary_of(series + [reading]) }
+  } by {
+    prove temperatures_of(series + [reading]) == temperatures_of(series) + [reading.temperature]
+  }
+
+  @check_next(sensor, reading.time)
+  @period.append(Period(reading))
+  @tally.add(reading.temperature)
+}
+
+pub fn Summary.append(edit self, later: Summary) {
+  // Only a later period of the same sensor is accepted, and it always is.
+  claim succeeds == (later.sensor == old @sensor and later.period.first > old @period.last)
+  claim @sensor == old @sensor and @period.first == old @period.first
+  claim if succeeds { @period.last == later.period.last }
+
+  // Joining two summaries gives exactly the summary of one run over their readings.
+  claim every first: List<Reading> {
+    every second: List<Reading> {
+      if succeeds and (old self).is_summary_of(first) and later.is_summary_of(second) {
+        @is_summary_of(first + second)
+      }
+    }
+  } by {
+    prove temperatures_of(first + second) == temperatures_of(first) + temperatures_of(second)
+  }
+
+  // No gap is lost.
+  claim if succeeds {
+    every gap in old @period.gaps + later.period.gaps { @period.gaps.has(gap) }
+  }
+
+  @check_next(later.sensor, later.period.first)
+  @period.append(later.period)
+  @tally.append(later.tally)
+}
