@@ -1,4 +1,5 @@
 // The time that a series of readings covers, and the gaps in it.
+import bytes { Bytes }
 import ./rainflow { Temperature }
 
 // The longest that the next reading may take, before the wait counts as a gap.
@@ -20,6 +21,8 @@ pub type Period {
   // No two readings have the same time. This also keeps every count far from overflowing.
   claim 1 <= @readings <= @last.micros() - @first.micros() + 1
   claim every gap in @gaps { @first <= gap.from < gap.to <= @last }
+
+pub Period is Bytes
 
 // Every place where a reading came later than the one before it allowed.
 pub spec fn gaps_in(series: [Reading]) -> [Gap] {

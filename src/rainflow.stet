@@ -2,6 +2,8 @@
 // points on either side of them reach at least as far.
 part rainflow_rules, proofs/rainflow
 
+import bytes { Bytes }
+
 pub type Celsius = Decimal(2)
 
 // From absolute zero to well above where any metal melts.
@@ -19,6 +21,8 @@ pub type Tally {
 }
   claim is_settled(@unpaired)
   claim every _, cycles in @counts { cycles > 0 }
+
+pub Tally is Bytes
 
 pub spec fn Tally.cycles(self, swing: Swing) -> Int { @counts.get(swing) else 0 }
 
@@ -123,6 +127,17 @@ pub fn Tally.append(edit self, later: Tally) {
 
   @add_counts(later.counts)
   proof append_is_one_run(old self, later, self)
+}
+
+// Lists the counts from the smallest swing to the largest, in place of the order they were found
+// in.
+pub fn Tally.sort_counts(edit self) {
+  claim self == old self and @points() == (old self).points()
+
+  var sorted = Map<Swing, Int>()
+  for swing in @counts.keys().sorted() { sorted[swing] = @counts[swing] }
+  proof permutation_of_equal_maps(sorted, @counts)
+  @counts = sorted
 }
 
 fn Tally.add_counts(edit self, counts: Map<Swing, Int>) {

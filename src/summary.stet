@@ -1,4 +1,5 @@
 // All that's kept of one sensor's readings over one period.
+import bytes { Bytes }
 import ./period { Period, Reading }
 import ./rainflow { Tally, Temperature }
 
@@ -12,6 +13,8 @@ pub type Summary {
 }
   // Each cycle uses up two readings, and each unpaired point one.
   claim @tally.points() <= @period.readings
+
+pub Summary is Bytes { is_saved = true }
 
 // Why two sets of readings can't be combined.
 pub type Refusal = different_sensors | overlap
@@ -34,6 +37,12 @@ pub fn Summary.new(sensor: Sensor, reading: Reading) -> Summary {
   tally.add(reading.temperature)
   prove temperatures_of([reading]) == [] + [reading.temperature]
   Summary { sensor, period: Period(reading), tally }
+}
+
+pub fn Summary.sort_counts(edit self) {
+  claim self == old self
+
+  @tally.sort_counts()
 }
 
 // Fails unless readings of this sensor that start at this time can come next.

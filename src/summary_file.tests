@@ -1,0 +1,90 @@
+import codec
+import ./period { Reading }
+import ./rainflow { Celsius }
+
+fn reading(minute: Int, degrees: Int) -> Reading {
+  Reading { time: Moment.from_seconds(60 * minute), temperature: Celsius(degrees), interval: 1m }
+}
+
+// Has cycles, unpaired points and a gap.
+fn sample(degrees: [Int] = [500, 100, 400, 390, 450, 0]) -> Summary {
+  var summary = Summary("pipe", reading(0, -20))
+  for at, degree in degrees { summary.add("pipe", reading(at + 5, degree)) }
+  summary
+}
+
+test "a summary reads back" { expect decode(encode(sample())) == sample() }
+
+test "the order in which cycles were found doesn't show in the file" {
+  expect encode(sample([90, 80, 90, 50, 90])) == encode(sample([90, 50, 90, 80, 90]))
+}
+
+test "other files are refused" {
+  expect decode(each("", "sensor,time,celsius\n")) fails :not_a_summary
+}
+
+test "any flipped bit, cut or added byte is refused" {
+  file = encode(sample())
+  for at in 0..file.size {
+    expected = if at < signature.size { Unreadable.not_a_summary } else { :damaged }
+    expect decode(file[..at]) fails problem and problem == expected
+    for bit in 0..8 {
+      var changed = copy file
+      changed[at] ^= u8(1 << bit)
+      expect decode(changed) fails problem and problem == expected
+    }
+  }
+
+  expect decode(file + [0]) fails :damaged
+}
+
+test "impossible counts are refused even with a right checksum" {
+  // The same fields as a Summary's, without its rules.
+  covered = LoosePeriod {
+    first: Moment.epoch(),
+    last: Moment.from_seconds(60),
+    readings: 6,
+    interval: 1m,
+    gaps: [],
+  }
+
+  expect decode(forged(covered, 2, [20, 90])) succeeds
+  expect decode(forged(covered, each(-1, 0, 3, Int.max_value()), [20, 90])) fails :invalid
+  expect decode(forged(covered, 1, [20, 50, 90])) fails :invalid
+  expect decode(forged(covered, 1, [20, 9000])) fails :invalid
+  expect decode(forged(LoosePeriod { ..covered, readings: Int.max_value() }, 2, [
+    20, 90,
+  ])) fails :invalid
+}
+
+data LoosePeriod {
+  first: Moment,
+  last: Moment,
+  readings: Int,
+  interval: Duration,
+  gaps: List<period.Gap>,
+}
+
+data LooseTally { counts: Map<Celsius, Int>, unpaired: List<Celsius> }
+data LooseSummary is bytes.Bytes { sensor: Text, period: LoosePeriod, tally: LooseTally }
+
+fn forged(covered: LoosePeriod, cycles: Int, unpaired: [Int]) -> List<u8> {
+  tally = LooseTally {
+    counts: Map.of_pairs([(Celsius(10), cycles)]),
+    unpaired: unpaired.map(degrees => Celsius(degrees)),
+  }
+
+  var file =
+    concat([signature, bytes.encode(LooseSummary { sensor: "pipe", period: covered, tally })])
+  file.put_be32(crc.crc32(0, file))
+  file
+}
+
+// Summaries are kept for decades, so the format mustn't drift.
+test "a file from the first version still reads" {
+  file = codec.from_hex(
+    "895443480d0a83997dcdb5cdde82a7667ae2ee0330f8ffff50c30000000000006419e8030119b888014470"
+      + "697065859e22a54bc0903b9ff8bba102610ab8151b00a3e111001b0087930300071b0046c323f63eee0b"
+  ) else panic("that's hex")
+  expect decode(file) == sample()
+}
