@@ -1,0 +1,72 @@
+// A temperature block is a CSV file of one sensor's readings, from the earliest to the latest.
+import csv
+import time
+import ./period { Interval, Reading }
+import ./rainflow { Celsius, Temperature }
+import ./summary { Sensor, Summary }
+
+pub data BadLine { line: Int, message: Text }
+
+// Summarizes a block a line at a time, so that its readings needn't fit in memory.
+pub unique type Reader { interval: Interval, rows: csv.LineReader, summary: Summary? = none }
+
+pub fn Reader.new(interval: Interval) -> Reader {
+  Reader { interval, rows: csv.named_line_reader(',') }
+}
+
+pub fn Reader.add_line(edit self, line: [u8]) { @handle(@rows.add_line(line)) }
+
+// Returns none if the block has no readings.
+pub fn Reader.finish(take self) -> Summary? {
+  @handle(@rows.end())
+  @summary
+}
+
+fn Reader.handle(edit self, outcome: csv.LineResult) {
+  match outcome {
+    :row => @add_row()
+    :need_input => {}
+    :invalid(kind) => fail BadLine { line: @rows.error_line(), message: "{kind.message()}" }
+  }
+}
+
+fn Reader.add_row(edit self) {
+  sensor = cell(@rows, "sensor")
+  reading = parse_reading(@rows, @interval) else return
+  if edit @summary is some(so_far) {
+    so_far.add(sensor, reading) catch refusal { fail bad_row(@rows, explain(refusal)) }
+  } else {
+    name = Sensor.of(sensor) else fail bad_row(@rows, "the sensor has no name")
+    @summary = Summary(name, reading)
+  }
+}
+
+table explain(refusal: summary.Refusal) -> Str {
+  :different_sensors => "the sensor isn't the one on the lines above"
+  :overlap           => "the time isn't after the reading before it"
+}
+
+fn bad_row(rows: csv.LineReader, message: Str) -> BadLine { BadLine { line: rows.line, message } }
+
+fn cell(rows: csv.LineReader, column: Str) -> Str {
+  text = rows.get(column) else fail bad_row(rows, "the header has no column named {column}")
+  text.trim()
+}
+
+// Loggers leave the temperature empty when the sensor didn't answer. That's no reading, so the wait
+// for the next one shows as a gap.
+fn parse_reading(rows: csv.LineReader, interval: Interval) -> Reading? {
+  celsius = cell(rows, "celsius")
+  if celsius.is_empty() { return none }
+  moment = time.parse(cell(rows, "time"))
+    else fail bad_row(rows, "expected a time with a zone, such as 2026-01-31T23:59:00Z")
+  temperature = parse_temperature(celsius)
+    else fail bad_row(rows, "expected a temperature from -273.15 to 5000")
+  Reading { time: moment, temperature, interval }
+}
+
+// Rounds to the nearest hundredth of a degree.
+fn parse_temperature(text: Str) -> Temperature? {
+  exact = Celsius.read(text)
+  Temperature.of(try (exact else Celsius.from_float(try text.to_float(), :half_even)))
+}

@@ -1,0 +1,59 @@
+const header = "sensor,time,celsius\n"
+
+fn summarize(text: Str) -> Summary? {
+  var reader = Reader(1m)
+  for line in text.lines() { reader.add_line(line) }
+  reader.finish()
+}
+
+fn problem_in(text: Str) -> Text {
+  _ = summarize(text) catch bad { return "{bad.line}: {bad.message}" }
+  "none"
+}
+
+test parse_temperature {
+  "20"                 => 20
+  "-273.15"            => -273.15
+  "5e3"                => 5000
+  "20.125"             => 20.12
+  "538.13599999999997" => 538.14
+  "-273.16"            => none
+  "9999"               => none
+  "1e400"              => none
+  "NaN"                => none
+  "20C"                => none
+}
+
+test "columns go by name, and times may be in any zone" {
+  expect summarize(
+    "celsius,note,time,sensor\n 20 ,\"a,\nb\",2026-01-01T01:00:00+01:00,\"pipe\"\n\n"
+  ) == summarize("{header}pipe,2026-01-01T00:00:00Z,20")
+}
+
+test "an empty temperature leaves a gap" {
+  rows = "p,2026-01-01T00:00:00Z,20\np,2026-01-01T00:01:00Z,\np,2026-01-01T00:02:00Z,30"
+  expect summarize(header + rows) is some(found)
+    and found.period.readings == 2
+    and found.period.gaps.size == 1
+}
+
+test "a block may have no readings" {
+  expect summarize(each("", header, "sensor,time,celsius\np,2026-01-01T00:00:00Z,")) is none
+}
+
+test "a bad row is refused with its line" {
+  start = "{header}p,2026-01-01T00:01:00Z,20\n"
+  expect problem_in("{start}q,2026-01-01T00:02:00Z,20")
+    == "3: the sensor isn't the one on the lines above"
+  expect problem_in("{start}p,2026-01-01T00:0{each(0, 1)}:00Z,20")
+    == "3: the time isn't after the reading before it"
+  expect problem_in("{start}p,2026-01-01 00:02:00,20")
+    == "3: expected a time with a zone, such as 2026-01-31T23:59:00Z"
+  expect problem_in("{start}p,2026-01-01T00:02:00Z,-9999")
+    == "3: expected a temperature from -273.15 to 5000"
+  expect problem_in("{start}p,2026-01-01T00:02:00Z,20,5").starts_with("3: ")
+  expect problem_in("{start}p,2026-01-01T00:02:00Z,\"20").starts_with("3: ")
+  expect problem_in("{header},2026-01-01T00:02:00Z,20") == "2: the sensor has no name"
+  expect problem_in("sensor,time,kelvin\np,2026-01-01T00:02:00Z,20")
+    == "2: the header has no column named celsius"
+}
