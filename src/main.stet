@@ -3,6 +3,7 @@ import cli
 import io
 import system
 import ./block
+import ./joining { Part }
 import ./period { Interval }
 import ./report
 import ./summary { Summary }
@@ -13,15 +14,23 @@ claim never uses files except [files.read, io.save_new]
 
 // Counts a pipe's heating and cooling cycles, and keeps them in summaries that can be joined.
 type Command =
-  | count(block: cli.File, Count)  // summarize a CSV file with the columns sensor, time and celsius
-  | show(summary: cli.File)        // print a summary's gaps, counts and unpaired points
+  | count(blocks: Files, Count)   // summarize CSV files with the columns sensor, time and celsius
+  | join(summaries: Files, Join)  // join one sensor's summaries, given in any order
+  | show(summary: cli.File)       // print a summary's gaps, counts and unpaired points
+
+type Files = List<cli.File> where it.size > 0
 
 data Count {
   interval: Interval,  // readings further apart than this leave a gap, as in 30s or 5m
   out: cli.File,       // the summary to create
 }
 
+data Join {
+  out: cli.File,  // the summary to create
+}
+
 Command is cli.Cli
+Join is cli.Cli { out as "-o --out" }
 Count is cli.Cli { out as "-o --out" }
 
 // Input that was read, but can't be used.
@@ -46,15 +55,27 @@ fn load(file: cli.File) -> Summary {
 
 fn save(summary: Summary, file: cli.File) { io.save_new(file.path(), summary_file.encode(summary)) }
 
-fn count(file: cli.File, options: Count) {
-  summary = read_block(file, options.interval)
-    else fail Refused { message: "there are no readings" }
-  save(summary, options.out)
+fn count(files: Files, options: Count) {
+  var parts = List<Part>()
+  for file in files {
+    if read_block(file, options.interval) is some(summary) {
+      parts.push(Part { name: file.text(), summary })
+    }
+  }
+
+  if parts.is_empty() { fail Refused { message: "there are no readings" } }
+  save(joining.join(parts), options.out)
+}
+
+fn join(files: Files, options: Join) {
+  parts = files.map(file => Part { name: file.text(), summary: load(file) })
+  save(joining.join(parts), options.out)
 }
 
 fn run(command: Command) {
   match command {
-    :count(file, options) => count(file, options)
+    :count(files, options) => count(files, options)
+    :join(files, options) => join(files, options)
     :show(file) => io.write_stdout(report.contents(load(file)))
   }
 }
@@ -68,6 +89,7 @@ fn main() -> u8 {
   run(command) catch e {
     return match e {
       Refused(refused) => complain(1, refused.message)
+      joining.Conflict(conflict) => complain(1, report.conflict(conflict))
       io.Error(problem) => complain(2, problem.unquoted())
     }
   }

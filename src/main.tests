@@ -57,6 +57,64 @@ test "show prints what count found" with scenarios {
   })
 }
 
+test "joined months have the cycle that spans them, and the same bytes as one run" with scenarios {
+  with_tool(() => {
+    write_file("both.csv", january + february.trim_prefix("sensor,time,celsius"))
+    expect run_command("count both.csv --interval 1h -o run.tch") == CommandResult {}
+    expect run_command("count feb.csv jan.csv --interval 1h -o blocks.tch") == CommandResult {}
+    expect run_command("join {each("jan.tch feb.tch", "feb.tch jan.tch")} -o year.tch")
+      == CommandResult {}
+    expect read_file_bytes("year.tch") == read_file_bytes("run.tch")
+    expect read_file_bytes("blocks.tch") == read_file_bytes("run.tch")
+    expect run_command("show year.tch").stdout == """
+      Sensor    HP-7
+      Period    2026-01-31T19:00:00Z to 2026-02-01T04:00:00Z
+      Readings  8
+      Gaps      1
+                2026-02-01T00:00:00Z to 2026-02-01T03:00:00Z (3h0m0s)
+
+      Swing °C  Cycles
+         19.50       1
+        500.00       1
+
+      Unpaired °C  20.00 545.00 200.00
+
+      """
+  })
+}
+
+test "a missing month is a gap in every later summary, and can't be slipped in" with scenarios {
+  with_tool(() => {
+    write_file("mar.csv", "sensor,time,celsius\nHP-7,2026-03-01T00:00:00Z,20")
+    write_file("next.csv", "sensor,time,celsius\nHP-7,2026-03-01T01:00:00Z,20")
+    expect run_command("count jan.csv mar.csv --interval 1h -o q1.tch") == CommandResult {}
+    expect run_command("count next.csv --interval 1h -o next.tch") == CommandResult {}
+    expect run_command("join q1.tch next.tch -o year.tch") == CommandResult {}
+    expect run_command("show year.tch").stdout
+      .contains("2026-01-31T23:00:00Z to 2026-03-01T00:00:00Z (673h0m0s)")
+    expect run_command("join year.tch feb.tch -o out") == failure(
+      1,
+      "year.tch and feb.tch overlap: 2026-01-31T19:00:00Z to 2026-03-01T01:00:00Z"
+        + " and 2026-02-01T00:00:00Z to 2026-02-01T04:00:00Z",
+    )
+  })
+}
+
+test "a repeated month and another sensor are refused, and nothing is saved" with scenarios {
+  with_tool(() => {
+    write_file("other.csv", february.replace("HP-7", "HP-8"))
+    expect run_command("count other.csv --interval 1h -o other.tch") == CommandResult {}
+    expect run_command("join other.tch jan.tch -o out")
+      == failure(1, "jan.tch and other.tch are from different sensors: HP-7 and HP-8")
+    expect run_command("count jan.csv other.csv --interval 1h -o out").exit_code == 1
+    expect run_command("count jan.csv jan.csv --interval 1h -o out").exit_code == 1
+    expect run_command("join jan.tch feb.tch jan.tch -o out").stderr
+      .contains("jan.tch and jan.tch overlap")
+    expect run_command("join -o out").exit_code == 2
+    expect read_file_bytes("out") is none
+  })
+}
+
 test "a bad block is refused, and nothing is saved" with scenarios {
   with_tool(() => {
     write_file("hot.csv", january.replace("540", "9999"))
@@ -93,12 +151,14 @@ test "no file is overwritten" with scenarios {
 }
 
 test "whatever fails, a summary is saved whole or not at all" with scenarios {
-  with_tool(() => check_all_or_nothing("count jan.csv --interval 1h -o out", reads: ["show out"]))
+  command = each("count jan.csv --interval 1h -o out", "join jan.tch feb.tch -o out")
+  with_tool(() => check_all_or_nothing(command, reads: ["show out"]))
 }
 
 table Concurrent | arguments: Str {
   count_january  | "count jan.csv --interval 1h -o out"
   count_february | "count feb.csv --interval 1h -o out"
+  join           | "join jan.tch feb.tch -o out"
   show           | "show out"
 }
 
