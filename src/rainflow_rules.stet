@@ -36,7 +36,7 @@ pub spec fn with_point(points: [Temperature], next: Temperature) -> [Temperature
   }
 }
 
-spec fn distance(a: Temperature, b: Temperature) -> Celsius { max(a, b) - min(a, b) }
+pub spec fn distance(a: Temperature, b: Temperature) -> Celsius { max(a, b) - min(a, b) }
 
 // The sizes of the cycles that one more temperature closes.
 pub spec fn closed_by(points: [Temperature], next: Temperature) -> [Celsius] {

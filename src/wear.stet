@@ -1,0 +1,139 @@
+// Weights a tally with the planners' wear table, by Miner's rule: the wear of all cycles adds up.
+import csv
+import ./rainflow { Celsius, Tally, Temperature }
+
+type Weight = F64 where it.is_finite() and it >= 0.0, "must be zero or more"
+type Limit = Celsius where it > 0, "must be more than zero"
+
+// The swings above the previous band's limit and up to this one's, and the wear of one such cycle.
+pub data Band { up_to: Limit, wear: Weight }
+Band is csv.Csv
+
+pub type Table { pub readonly bands: List<Band> }
+  claim every j in 0..@bands.size {
+    every i in 0..j { @bands[i].up_to < @bands[j].up_to }
+  }
+
+pub data BadTable { message: Text }
+
+// A swing that's larger than any in the table. Giving it the last band's wear would understate it.
+pub data OffTable { swing: Celsius }
+
+// The whole cycles and the unfinished swings that fall in one band.
+pub data Usage { band: Band, cycles: Int, unfinished: Int }
+
+data Swings { size: Celsius, count: Int }
+
+pub fn Table.parse(text: Str) -> Table {
+  bands = csv.decode<Band>(text, ',', csv.RecordOptions { trim_cells: true }) catch e {
+    fail BadTable { message: "{e}" }
+  }
+
+  if bands.is_empty() { fail BadTable { message: "the table has no rows" } }
+  for at in 1..bands.size {
+    invariant every j in 0..at {
+      every i in 0..j { bands[i].up_to < bands[j].up_to }
+    }
+
+    if bands[at].up_to <= bands[at - 1].up_to {
+      fail BadTable {
+        message: "up_to must rise, but {bands[at].up_to} follows {bands[at - 1].up_to}",
+      }
+    }
+  }
+
+  Table { bands }
+}
+
+spec fn Table.is_in_band(self, size: Celsius, band: Int) -> Bool {
+  0 <= band < @bands.size
+    and size <= @bands[band].up_to
+    and (band == 0 or size > @bands[band - 1].up_to)
+}
+
+// How many of these swings each band has.
+fn Table.count_by_band(self, swings: [Swings]) -> List<Int> {
+  claim succeeds == every group in swings { @bands.last() is some(top) and group.size <= top.up_to }
+  claim if succeeds {
+    result.size == @bands.size and result.sum() == swings.sum(group => group.count)
+  }
+
+  claim if succeeds {
+    every band in 0..@bands.size {
+      result[band]
+        == swings.sum(group => if @is_in_band(group.size, band) { group.count } else { 0 })
+    }
+  }
+
+  var totals = List.filled(@bands.size, 0)
+  for found in swings {
+    band = @bands.partition_point(band => band.up_to < found.size)
+    if band == @bands.size { fail OffTable { swing: found.size } }
+    totals[band] += found.count
+  }
+
+  totals
+}
+
+fn whole_cycles(tally: Tally) -> List<Swings> {
+  tally.counts.map((size, count) => Swings { size, count })
+}
+
+fn unfinished_swings(points: [Temperature]) -> List<Swings> {
+  List.filled_by(max(points.size - 1, 0), at => Swings {
+    size: (points[at + 1] - points[at]).abs(),
+    count: 1,
+  })
+}
+
+pub fn Table.weigh(self, tally: Tally) -> List<Usage> {
+  // Every cycle is counted in the band that its size is in, and in no other.
+  claim if succeeds {
+    result.size == @bands.size and every band in 0..@bands.size {
+      identical(result[band].band, @bands[band])
+        and result[band].cycles
+          == tally.counts.entry_list()
+            .sum(entry => if @is_in_band(entry.key, band) { entry.value } else { 0 })
+    }
+  }
+
+  // So is every swing between two unpaired points.
+  claim if succeeds {
+    every band in 0..@bands.size {
+      result[band].unfinished
+        == range_list(0, max(tally.unpaired.size - 1, 0))
+          .sum(
+            at => if @is_in_band(
+              rainflow.distance(tally.unpaired[at], tally.unpaired[at + 1]),
+              band,
+            ) {
+              1
+            } else {
+              0
+            }
+          )
+    }
+  }
+
+  // No cycle or unfinished swing is left out.
+  claim if succeeds {
+    result.sum(usage => usage.cycles) == tally.counts.values().sum()
+  }
+
+  claim if succeeds {
+    result.sum(usage => usage.unfinished) == max(tally.unpaired.size - 1, 0)
+  }
+
+  cycles = @count_by_band(whole_cycles(tally))
+  unfinished = @count_by_band(unfinished_swings(tally.unpaired))
+  List.filled_by(@bands.size, at => Usage {
+    band: @bands[at],
+    cycles: cycles[at],
+    unfinished: unfinished[at],
+  })
+}
+
+pub fn Usage.cycle_wear(self) -> F64 { F64(@cycles) * @band.wear }
+
+// An unfinished swing is half a cycle.
+pub fn Usage.unfinished_wear(self) -> F64 { F64(@unfinished) / 2.0 * @band.wear }

@@ -1,0 +1,45 @@
+const sample = "up_to,wear\n10,0\n100, 2.5e-7\n600,0.001\n"
+
+fn tally_of(temperatures: [Temperature]) -> Tally {
+  var tally = Tally()
+  for temperature in temperatures { tally.add(temperature) }
+  tally
+}
+
+fn counts_by_band(temperatures: [Temperature]) -> List<(Int, Int)> {
+  Table.parse(sample).weigh(tally_of(temperatures)).map(usage => (usage.cycles, usage.unfinished))
+}
+
+fn problem_in(text: Str) -> Text {
+  _ = Table.parse(text) catch bad { return bad.message }
+  "none"
+}
+
+test "a band includes its limit" {
+  expect counts_by_band([0, 600, 590, 600, 589.99, 600, 500, 600]) == [(1, 0), (2, 0), (0, 1)]
+}
+
+test "each pair of unpaired points is one unfinished swing" {
+  expect counts_by_band([20]) == [(0, 0), (0, 0), (0, 0)]
+  expect counts_by_band([20, 540, 440, 450]) == [(0, 1), (0, 1), (0, 1)]
+}
+
+test "a swing beyond the table is refused, finished or not" {
+  expect counts_by_band([0, 600.01]) fails OffTable { swing: 600.01 }
+  expect counts_by_band([0, 700, 0, 700]) fails OffTable { swing: 700 }
+}
+
+test "an unfinished swing wears half as much as a cycle" {
+  usage = Usage { band: Band { up_to: 10, wear: 4.0 }, cycles: 3, unfinished: 3 }
+  expect usage.cycle_wear() == 12.0 and usage.unfinished_wear() == 6.0
+}
+
+test problem_in {
+  "up_to,wear\n"           => "the table has no rows"
+  "up_to,wear\n10,1\n10,2" => "up_to must rise, but 10.00 follows 10.00"
+  "up_to,wear\n10,-1"      => "wear: must be zero or more, on line 2"
+  "up_to,wear\n10,NaN"     => "wear: must be zero or more, on line 2"
+  "up_to,wear\n10,"        => "wear: is empty, but must be a number, on line 2"
+  "up_to,wear\n0,1"        => "up_to: must be more than zero, on line 2"
+  "size,wear\n10,1"        => "up_to: there's no column with this name (no field matches 'size'), on line 1"
+}
