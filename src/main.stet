@@ -8,15 +8,17 @@ import ./period { Interval }
 import ./report
 import ./summary { Summary }
 import ./summary_file
+import ./wear
 
 // The only way that a file is written is as a whole new one, so none is overwritten or removed.
 claim never uses files except [files.read, io.save_new]
 
 // Counts a pipe's heating and cooling cycles, and keeps them in summaries that can be joined.
 type Command =
-  | count(blocks: Files, Count)   // summarize CSV files with the columns sensor, time and celsius
-  | join(summaries: Files, Join)  // join one sensor's summaries, given in any order
-  | show(summary: cli.File)       // print a summary's gaps, counts and unpaired points
+  | count(blocks: Files, Count)    // summarize CSV files with the columns sensor, time and celsius
+  | join(summaries: Files, Join)   // join one sensor's summaries, given in any order
+  | show(summary: cli.File)        // print a summary's gaps, counts and unpaired points
+  | wear(summary: cli.File, Wear)  // weight a summary's cycles with a wear table
 
 type Files = List<cli.File> where it.size > 0
 
@@ -27,6 +29,10 @@ data Count {
 
 data Join {
   out: cli.File,  // the summary to create
+}
+
+data Wear {
+  table: cli.File,  // a CSV file with the columns up_to and wear
 }
 
 Command is cli.Cli
@@ -72,11 +78,27 @@ fn join(files: Files, options: Join) {
   save(joining.join(parts), options.out)
 }
 
+fn print_wear(file: cli.File, options: Wear) {
+  summary = load(file)
+  text = io.read_text(options.table.path())
+  usages = wear.Table.parse(text).weigh(summary.tally) catch problem {
+    reason = match problem {
+      wear.BadTable(bad) => bad.message
+      wear.OffTable(off) => "no row covers a swing of {off.swing} °C"
+    }
+
+    fail Refused { message: "{options.table.text()}: {reason}" }
+  }
+
+  io.write_stdout(report.wear_by_band(summary, usages))
+}
+
 fn run(command: Command) {
   match command {
     :count(files, options) => count(files, options)
     :join(files, options) => join(files, options)
     :show(file) => io.write_stdout(report.contents(load(file)))
+    :wear(file, options) => print_wear(file, options)
   }
 }
 

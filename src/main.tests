@@ -115,6 +115,46 @@ test "a repeated month and another sensor are refused, and nothing is saved" wit
   })
 }
 
+test "wear weights each band, and shows the gaps" with scenarios {
+  with_tool(() => {
+    write_file("wear.csv", "up_to,wear\n10,0\n100,1e-6\n400,0.0001\n600,0.001\n")
+    expect run_command("join jan.tch feb.tch -o year.tch") == CommandResult {}
+    expect run_command("wear year.tch --table wear.csv") == CommandResult {
+      stdout: """
+        Sensor    HP-7
+        Period    2026-01-31T19:00:00Z to 2026-02-01T04:00:00Z
+        Readings  8
+        Gaps      1
+                  2026-02-01T00:00:00Z to 2026-02-01T03:00:00Z (3h0m0s)
+
+        Up to °C  Cycles  Unfinished    Wear
+           10.00       0           0       0
+          100.00       1           0   1e-06
+          400.00       0           1   5e-05
+          600.00       1           1  0.0015
+
+        Wear from cycles             0.001001
+        Wear from unfinished swings  0.00055
+        Total wear                   0.001551, plus any in the gaps
+
+        """,
+    }
+
+    expect run_command("wear jan.tch --table wear.csv").stdout.ends_with(" 0.000551\n")
+  })
+}
+
+test "wear refuses a table that's too short or out of order" with scenarios {
+  with_tool(() => {
+    write_file("short.csv", "up_to,wear\n500,1\n")
+    write_file("falling.csv", "up_to,wear\n600,2\n50,1\n")
+    expect run_command("wear jan.tch --table short.csv")
+      == failure(1, "short.csv: no row covers a swing of 520.00 °C")
+    expect run_command("wear jan.tch --table falling.csv")
+      == failure(1, "falling.csv: up_to must rise, but 50.00 follows 600.00")
+  })
+}
+
 test "a bad block is refused, and nothing is saved" with scenarios {
   with_tool(() => {
     write_file("hot.csv", january.replace("540", "9999"))

@@ -1,8 +1,10 @@
 // The text that planners read.
+import printf
 import time
 import unicode
 import ./joining { Conflict }
 import ./summary { Summary }
+import ./wear { Usage }
 
 fn time_text(moment: Moment) -> Text { time.Timestamp.of(moment).text() }
 
@@ -36,6 +38,33 @@ pub fn contents(summary: Summary) -> Text {
   for swing in counts.keys().sorted() { rows.push(["{swing}", "{counts[swing]}"]) }
   unpaired = summary.tally.unpaired.map(point => "{point}").join(" ")
   "{heading(summary)}\n{unicode.format_table(rows, [:right, :right])}\nUnpaired °C  {unpaired}\n"
+}
+
+// Ten significant digits leave out the rounding of floats.
+fn wear_text(amount: F64) -> Text { printf.format_double(amount, 'g', 10) }
+
+pub fn wear_by_band(summary: Summary, usages: [Usage]) -> Text {
+  var bands: List<List<Text>> = [["Up to °C", "Cycles", "Unfinished", "Wear"]]
+  var of_cycles = 0.0, of_unfinished = 0.0
+  for usage in usages {
+    amount = usage.cycle_wear() + usage.unfinished_wear()
+    bands.push(["{usage.band.up_to}", "{usage.cycles}", "{usage.unfinished}", wear_text(amount)])
+    of_cycles += usage.cycle_wear()
+    of_unfinished += usage.unfinished_wear()
+  }
+
+  total = wear_text(of_cycles + of_unfinished)
+  totals: List<List<Text>> = [
+    ["Wear from cycles", wear_text(of_cycles)],
+    ["Wear from unfinished swings", wear_text(of_unfinished)],
+    [
+      "Total wear",
+      if summary.period.gaps.is_empty() { total } else { "{total}, plus any in the gaps" },
+    ],
+  ]
+
+  by_band = unicode.format_table(bands, [:right, :right, :right, :right])
+  "{heading(summary)}\n{by_band}\n{unicode.format_table(totals, [])}"
 }
 
 pub fn conflict(found: Conflict) -> Text {
