@@ -1,0 +1,88 @@
+#!/usr/bin/env python3
+# Runs the built program on a year of readings, one a minute. The counts are compared with those of
+# ASTM E1049's three-point method, which is a different algorithm from the program's.
+import collections
+import datetime
+import itertools
+import os
+import pathlib
+import random
+import subprocess
+
+HEADER = "sensor,time,celsius\n"
+
+
+def run(*arguments):
+    command = [os.environ["PROGRAM"], *arguments]
+    return subprocess.run(command, check=True, stdout=subprocess.PIPE, encoding="utf-8").stdout
+
+
+def year_of_readings():
+    """Yields (time, hundredths of a degree) for a plant that changes load, with a few outages."""
+    rng = random.Random(1)
+    time, level, target = datetime.datetime(2026, 1, 1), 2000, 54000
+    while time.year == 2026:
+        if rng.random() < 0.001:
+            target = rng.choice([2000, 30000, 48000, 54000])
+        level += (target - level) // 50 + rng.randint(-30, 30)
+        yield time, level
+        time += datetime.timedelta(minutes=90 if rng.random() < 0.0001 else 1)
+
+
+def write_block(name, readings):
+    rows = (f"HP-7,{time.isoformat()}Z,{level / 100:.2f}\n" for time, level in readings)
+    pathlib.Path(name).write_text(HEADER + "".join(rows))
+
+
+def astm_half_cycles(levels):
+    levels = [level for level, _ in itertools.groupby(levels)]
+    turns = [b for a, b, c in zip(levels, levels[1:], levels[2:]) if (a < b) == (c < b)]
+    halves, stack = collections.Counter(), []
+    for point in [levels[0], *turns, levels[-1]]:
+        stack.append(point)
+        while len(stack) >= 3 and abs(stack[-1] - stack[-2]) >= abs(stack[-2] - stack[-3]):
+            swing = abs(stack[-2] - stack[-3])
+            if len(stack) == 3:
+                halves[swing] += 1
+                del stack[0]
+            else:
+                halves[swing] += 2
+                del stack[-3:-1]
+    halves.update(abs(a - b) for a, b in zip(stack, stack[1:]))
+    return halves
+
+
+def shown_half_cycles(report):
+    _, counts, unpaired = report.split("\n\n")
+    halves = collections.Counter()
+    for row in counts.splitlines()[1:]:
+        swing, cycles = row.split()
+        halves[int(swing.replace(".", ""))] = 2 * int(cycles)
+    points = [int(point.replace(".", "")) for point in unpaired.split()[2:]]
+    halves.update(abs(a - b) for a, b in zip(points, points[1:]))
+    return halves
+
+
+readings = list(year_of_readings())
+write_block("whole.csv", readings)
+run("count", "whole.csv", "--interval", "1m", "-o", "whole.tch")
+
+for month, block in itertools.groupby(readings, lambda reading: reading[0].month):
+    write_block(f"{month}.csv", block)
+    run("count", f"{month}.csv", "--interval", "1m", "-o", f"{month}.tch")
+run("join", *(f"{month}.tch" for month in range(1, 6)), "-o", "early.tch")
+run("join", *(f"{month}.tch" for month in range(12, 5, -1)), "-o", "late.tch")
+run("join", "late.tch", "early.tch", "-o", "year.tch")
+assert pathlib.Path("year.tch").read_bytes() == pathlib.Path("whole.tch").read_bytes()
+
+report = run("show", "year.tch")
+halves = astm_half_cycles(level for _, level in readings)
+assert shown_half_cycles(report) == halves
+
+times = [time for time, _ in readings]
+gaps = [f"{a.isoformat()}Z to {b.isoformat()}Z" for a, b in zip(times, times[1:]) if (b - a).seconds > 60]
+assert gaps and f"Gaps      {len(gaps)}\n" in report and all(gap in report for gap in gaps)
+
+pathlib.Path("wear.csv").write_text("up_to,wear\n1,0\n100,2\n600,1000\n")
+total = sum(count * (0 if swing <= 100 else 1 if swing <= 10000 else 500) for swing, count in halves.items())
+assert run("wear", "year.tch", "--table", "wear.csv").endswith(f" {total}, plus any in the gaps\n")
