@@ -19,6 +19,12 @@ pub fn Reader.add_line(edit self, line: [u8]) { @handle(@rows.add_line(line)) }
 // Returns none if the block has no readings.
 pub fn Reader.finish(take self) -> Summary? {
   @handle(@rows.end())
+
+  // Without this, an empty file or a single line of anything would pass as a block.
+  if not ["sensor", "time", "celsius"].all(column => @rows.names.has(column)) {
+    fail BadLine { line: 1, message: "expected a header with sensor, time and celsius" }
+  }
+
   @summary
 }
 

@@ -38,7 +38,12 @@ test "an empty temperature leaves a gap" {
 }
 
 test "a block may have no readings" {
-  expect summarize(each("", header, "sensor,time,celsius\np,2026-01-01T00:00:00Z,")) is none
+  expect summarize(each(header, "sensor,time,celsius\np,2026-01-01T00:00:00Z,")) is none
+}
+
+test "a file with no header isn't taken for an empty block" {
+  expect problem_in(each("", "p,2026-01-01T00:00:00Z,20"))
+    == "1: expected a header with sensor, time and celsius"
 }
 
 test "a bad row is refused with its line" {
