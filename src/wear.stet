@@ -45,6 +45,10 @@ pub fn Table.parse(text: Str) -> Table {
   Table { bands }
 }
 
+spec fn Table.covers(self, size: Celsius) -> Bool {
+  @bands.last() is some(top) and size <= top.up_to
+}
+
 spec fn Table.is_in_band(self, size: Celsius, band: Int) -> Bool {
   0 <= band < @bands.size
     and size <= @bands[band].up_to
@@ -53,7 +57,7 @@ spec fn Table.is_in_band(self, size: Celsius, band: Int) -> Bool {
 
 // How many of these swings each band has.
 fn Table.count_by_band(self, swings: [Swings]) -> List<Int> {
-  claim succeeds == every group in swings { @bands.last() is some(top) and group.size <= top.up_to }
+  claim succeeds == every group in swings { @covers(group.size) }
   claim if succeeds {
     result.size == @bands.size and result.sum() == swings.sum(group => group.count)
   }
@@ -80,13 +84,30 @@ fn whole_cycles(tally: Tally) -> List<Swings> {
 }
 
 fn unfinished_swings(points: [Temperature]) -> List<Swings> {
+  claim result.sum(group => group.count) == max(points.size - 1, 0)
+
   List.filled_by(max(points.size - 1, 0), at => Swings {
     size: (points[at + 1] - points[at]).abs(),
     count: 1,
   })
 }
 
+// The size of the swing from the unpaired point at this index to the next one.
+spec fn swing_at(tally: Tally, at: Int) -> Celsius {
+  require 0 <= at < tally.unpaired.size - 1
+
+  rainflow.distance(tally.unpaired[at], tally.unpaired[at + 1])
+}
+
+spec fn Table.covers_all(self, tally: Tally) -> Bool {
+  (every size, _ in tally.counts { @covers(size) })
+    and every at in 0..tally.unpaired.size - 1 { @covers(swing_at(tally, at)) }
+}
+
 pub fn Table.weigh(self, tally: Tally) -> List<Usage> {
+  // A tally is refused if it has a swing beyond the table, and only then.
+  claim succeeds == @covers_all(tally)
+
   // Every cycle is counted in the band that its size is in, and in no other.
   claim if succeeds {
     result.size == @bands.size and every band in 0..@bands.size {
@@ -100,18 +121,8 @@ pub fn Table.weigh(self, tally: Tally) -> List<Usage> {
   // So is every swing between two unpaired points.
   claim if succeeds {
     every band in 0..@bands.size {
-      result[band].unfinished
-        == range_list(0, max(tally.unpaired.size - 1, 0))
-          .sum(
-            at => if @is_in_band(
-              rainflow.distance(tally.unpaired[at], tally.unpaired[at + 1]),
-              band,
-            ) {
-              1
-            } else {
-              0
-            }
-          )
+      result[band].unfinished == range_list(0, max(tally.unpaired.size - 1, 0))
+        .count(at => @is_in_band(swing_at(tally, at), band))
     }
   }
 
