@@ -76,12 +76,6 @@ pub fn join(parts: [Part]) -> Summary {
       }
     }
 
-    prove every blocks: List<List<Reading>> {
-      if at < blocks.size {
-        end_to_end(blocks[..at + 1]) == end_to_end(blocks[..at]) + blocks[at]
-      }
-    }
-
     joined.append(ordered[at].summary) catch refusal {
       fail Conflict { earlier: ordered[at - 1], later: ordered[at], refusal }
     }

@@ -94,6 +94,5 @@ proof fn gaps_of_join(first: [Reading], second: [Reading]) {
   decreases second.size
 
   rest = second[..second.size - 1]
-  prove (first + second)[..first.size + rest.size] == first + rest
   if rest.size > 0 { gaps_of_join(first, rest) }
 }

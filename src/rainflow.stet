@@ -74,7 +74,6 @@ pub fn Tally.add(edit self, temperature: Temperature) {
   }
 
   loop {
-    invariant is_settled(@unpaired)
     invariant 2 * @counts.values().sum() + @unpaired.size <= (old self).points()
     invariant every _, cycles in @counts { cycles > 0 }
     invariant with_point(@unpaired, temperature) == with_point(old @unpaired, temperature)

@@ -85,7 +85,6 @@ pub proof fn movement_is_kept(series: [Temperature]) {
   if series.last() is some(last) {
     rest = series[..series.size - 1]
     movement_is_kept(rest)
-    prove unpaired_after([], rest).last() == rest.last()
     step_keeps_movement(unpaired_after([], rest), last)
   }
 }

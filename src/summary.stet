@@ -35,7 +35,6 @@ pub fn Summary.new(sensor: Sensor, reading: Reading) -> Summary {
 
   var tally = Tally()
   tally.add(reading.temperature)
-  prove temperatures_of([reading]) == [] + [reading.temperature]
   Summary { sensor, period: Period(reading), tally }
 }
 
@@ -56,8 +55,6 @@ pub fn Summary.add(edit self, sensor: Str, reading: Reading) {
   claim @sensor == old @sensor
   claim every series: List<Reading> {
     if succeeds and (old self).is_summary_of(series) { @is_summary_of(series + [reading]) }
-  } by {
-    prove temperatures_of(series + [reading]) == temperatures_of(series) + [reading.temperature]
   }
 
   @check_next(sensor, reading.time)
@@ -78,8 +75,6 @@ pub fn Summary.append(edit self, later: Summary) {
         @is_summary_of(first + second)
       }
     }
-  } by {
-    prove temperatures_of(first + second) == temperatures_of(first) + temperatures_of(second)
   }
 
   // No gap is lost.

@@ -31,10 +31,6 @@ pub fn Table.parse(text: Str) -> Table {
 
   if bands.is_empty() { fail BadTable { message: "the table has no rows" } }
   for at in 1..bands.size {
-    invariant every j in 0..at {
-      every i in 0..j { bands[i].up_to < bands[j].up_to }
-    }
-
     if bands[at].up_to <= bands[at - 1].up_to {
       fail BadTable {
         message: "up_to must rise, but {bands[at].up_to} follows {bands[at - 1].up_to}",

@@ -6,12 +6,6 @@ part of rainflow
 proof fn repeat_is_ignored(points: [Temperature], a: Temperature) {
   require is_settled(points), points.last() == a
   claim with_point(points, a) == points and closed_by(points, a) == []
-
-  n = points.size
-  if n >= 2 {
-    prove with_point(points[..n - 1], a) == points
-    prove closed_by(points[..n - 1], a) == []
-  }
 }
 
 // Nor does a temperature that's on the way to the next one.
@@ -28,9 +22,6 @@ proof fn waypoint_is_ignored(points: [Temperature], b: Temperature, c: Temperatu
     waypoint_is_ignored(points[..n - 1], b, c)
   } else if n >= 3 and is_cycle(points[n - 3], points[n - 2], points[n - 1], b) {
     waypoint_is_ignored(points[..n - 2], b, c)
-  } else {
-    prove with_point(points, b) == points + [b]
-    prove (points + [b])[..n] == points
   }
 }
 
@@ -87,6 +78,8 @@ proof fn cycle_is_counted(
     prove closed_by(at_b, c) == []
     prove (at_b + [c])[..n - 1] == before_b
     prove with_point(at_b + [c], d) == with_point(before_b, d)
+
+    // Otherwise c stays unpaired, until d closes the cycle.
     prove closed_by(at_b + [c], d) == [distance(b, c)] + closed_by(before_b, d)
   }
 }
@@ -96,8 +89,6 @@ proof fn run_one_more(points: [Temperature], series: [Temperature], next: Temper
   claim unpaired_after(points, series + [next]) == with_point(unpaired_after(points, series), next)
   claim cycles_in(points, series + [next])
     == cycles_in(points, series) + closed_by(unpaired_after(points, series), next)
-
-  prove (series + [next])[..series.size] == series
 }
 
 // It's the same whether a temperature is added to `later` before or after that's run from `points`.
@@ -120,16 +111,11 @@ proof fn add_before_or_after(
   if n >= 2 and is_straight(later[n - 2], later[n - 1], next) {
     rest = later[..n - 1]
     add_before_or_after(points, rest, next, swing)
-    prove unpaired_after(points, rest).last() == later[n - 2]
     waypoint_is_ignored(unpaired_after(points, rest), later[n - 1], next)
   } else if n >= 3 and is_cycle(later[n - 3], later[n - 2], later[n - 1], next) {
     rest = later[..n - 2]
     add_before_or_after(points, rest, next, swing)
-    prove unpaired_after(points, rest).last() == later[n - 3]
     cycle_is_counted(unpaired_after(points, rest), later[n - 2], later[n - 1], next, swing)
-    prove later == rest + [later[n - 2]] + [later[n - 1]]
-    run_one_more(points, rest, later[n - 2])
-    run_one_more(points, rest + [later[n - 2]], later[n - 1])
   } else if n == 1 and later[0] == next {
     repeat_is_ignored(unpaired_after(points, later), next)
   } else {
@@ -151,10 +137,6 @@ proof fn join_equals_one_run(first: [Temperature], second: [Temperature], swing:
     rest = second[..second.size - 1]
     join_equals_one_run(first, rest, swing)
     add_before_or_after(unpaired_after([], first), unpaired_after([], rest), last, swing)
-    prove first + second == first + rest + [last]
-    run_one_more([], first + rest, last)
-  } else {
-    prove first + second == first
   }
 }
 
@@ -194,10 +176,5 @@ proof fn step_keeps_movement(points: [Temperature], next: Temperature) {
     step_keeps_movement(points[..n - 1], next)
   } else if n >= 3 and is_cycle(points[n - 3], points[n - 2], points[n - 1], next) {
     step_keeps_movement(points[..n - 2], next)
-    prove points[..n - 1][..n - 2] == points[..n - 2]
-    prove travel(points[..n - 1])
-      == travel(points[..n - 2]) + distance(points[n - 3], points[n - 2]).units
-  } else {
-    prove (points + [next])[..n] == points
   }
 }
