@@ -8,6 +8,9 @@ SPEC.md leaves these open. Each has the answer that the program gives today.
   gap is listed beside the counts and the wear.
 - **What is a gap?** Two readings in a row that are further apart than the interval that the
   planner gives. There's no default interval, since a guess could hide a gap.
+- **What does a row with an empty temperature mean?** The same as no row. A period runs from its
+  first reading to its last, so empty rows at either end of a block only shorten it. They show as a
+  gap once the neighboring period is joined.
 - **What is a temperature block?** A CSV file of one sensor's readings, in order of time.
 - **What is a wear table?** A CSV file of bands of swing sizes, with the wear of one cycle in each.
   There's no interpolation between bands.
@@ -22,3 +25,16 @@ SPEC.md leaves these open. Each has the answer that the program gives today.
 5. A summary reads back as it was written, and a damaged one is refused.
 6. A saved summary is never overwritten or left half written.
 7. Every swing is weighted once, by its own band of the wear table.
+
+## Other rules
+- Temperatures are rounded to a hundredth of a degree, with ties to even. Swings aren't binned or
+  filtered any further, so give noise a band with no wear.
+- A temperature below -273.15 or above 5000 °C is refused, since it's a logger's error code.
+- Sensors' names must match exactly, apart from spaces around a CSV cell.
+- Two periods overlap if they share even one instant. A period includes its gaps, so a late month
+  can't be joined into a year that already spans it. Join the months again instead.
+- Summaries with different intervals can be joined. The earlier one's interval decides whether
+  there's a gap between them.
+- A block with a header and no readings adds nothing, but `count` needs at least one reading.
+- Times are kept to the microsecond, and shown in UTC.
+- Wear is added up in floating point, and shown to ten significant digits.
