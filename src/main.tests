@@ -2,6 +2,8 @@
 import server/scenarios {
   CommandResult, check_all_or_nothing, check_concurrent, read_file_bytes, run_command, write_file,
 }
+import sim
+import ./logs
 
 const january = """
   sensor,time,celsius
@@ -302,6 +304,71 @@ test "empty rows can overlap, or be from another sensor" with scenarios {
     expect run_command("count jan.csv other.csv --interval 1h -o out")
       == failure(1, "jan.csv and other.csv are from different sensors: HP-7 and HP-8")
     expect read_file_bytes("out") is none
+  })
+}
+
+// Counts these lines into NAME.tch.
+fn count_lines(name: Str, lines: [logs.Line]) -> CommandResult {
+  write_file("{name}.csv", logs.csv_of(lines))
+  run_command("count {name}.csv --interval {logs.interval} -o {name}.tch")
+}
+
+// What `show` prints for NAME.tch: its heading, and then its counts and unpaired points.
+fn shown(name: Str) -> (Text, Text) {
+  printed = run_command("show {name}.tch").stdout
+  (heading, rest) = printed.cut_text("\n\n")
+  (heading, rest else "")
+}
+
+test "every summary shows the period and gaps of its rows" (
+  first: logs.Step,
+  later: List<logs.Step>,
+) with scenarios {
+  blocks = logs.blocks_of([first] + later)
+  scenarios.run(main, autostart: false, () => {
+    var lines = List<logs.Line>()
+    for at, block_lines in blocks {
+      expect count_lines("block{at}", block_lines) == CommandResult {}
+      expect shown("block{at}").0 == logs.heading_of(block_lines)
+
+      lines.extend(block_lines)
+      earlier = if at == 0 { "" } else { " total{at - 1}.tch" }
+      expect run_command("join block{at}.tch{earlier} -o total{at}.tch") == CommandResult {}
+      expect shown("total{at}").0 == logs.heading_of(lines)
+    }
+
+    expect count_lines("run", lines) == CommandResult {}
+    expect read_file_bytes("total{blocks.size - 1}.tch") == read_file_bytes("run.tch")
+
+    // Empty rows change no count or unpaired point.
+    readings = lines.filter(line => line.is_reading())
+    if not readings.is_empty() {
+      expect count_lines("readings", readings) == CommandResult {}
+      expect shown("run").1 == shown("readings").1
+    }
+  })
+}
+
+test "no row is combined with a period that it's in, or with another sensor" (
+  first: logs.Step,
+  later: List<logs.Step>,
+) with scenarios {
+  lines = logs.blocks_of([first] + later).flat_map(block_lines => block_lines)
+  last = lines[lines.size - 1]
+  level = sim.one_of(lines).level
+  repeated = logs.Line { time: sim.one_of(lines).time, level }
+  foreign = logs.Line { sensor: "other", time: last.time + 1m, level }
+  scenarios.run(main, autostart: false, () => {
+    expect count_lines("good", lines) == CommandResult {}
+    for (name, stray, reason) in [
+      ("repeated", repeated, "overlap"),
+      ("foreign", foreign, "sensors"),
+    ] {
+      expect count_lines("mixed", lines + [stray]).stderr.contains("line {lines.size + 2}: ")
+      expect count_lines(name, [stray]) == CommandResult {}
+      expect run_command("join good.tch {name}.tch -o mixed.tch").stderr.contains(reason)
+      expect read_file_bytes("mixed.tch") is none
+    }
   })
 }
 
