@@ -1,4 +1,5 @@
 // These tests run the real main on a simulated machine.
+import codec
 import server/scenarios {
   CommandResult, check_all_or_nothing, check_concurrent, read_file_bytes, run_command, write_file,
 }
@@ -369,6 +370,54 @@ test "no row is combined with a period that it's in, or with another sensor" (
       expect run_command("join good.tch {name}.tch -o mixed.tch").stderr.contains(reason)
       expect read_file_bytes("mixed.tch") is none
     }
+  })
+}
+
+// The first version wrote these. Each has a late reading's gap at both of its edges.
+const first_version: [(Str, Str)] = [
+  (
+    "a.tch",
+    "895443480d0a83997dcdb5cdde82a7667ae2e903d007f0d23075604448502d37859e22a54bc0903b9ff8"
+      + "bba202610ab8151e008847f34947061e004020464847061e00d06ea04b47061e008847f34947061b00a4"
+      + "93d61e00402046484706031e00d06ea04b47065e90998a",
+  ),
+  (
+    "b.tch",
+    "895443480d0a83997dcdb5cdde82a7667ae2e902409cd007604448502d37859e22a54bc0903b9ff8bba1"
+      + "02610ab8151e000451d14f47061e00bc29244e47061b00a493d61e00bc29244e4706021e000451d14f47"
+      + "06b15bfa1d",
+  ),
+]
+
+fn with_first_version(scene: fn()) {
+  scenarios.run(main, autostart: false, () => {
+    for (name, hex) in first_version {
+      write_file(name, codec.from_hex(hex) else panic("that's hex"))
+    }
+
+    scene()
+  })
+}
+
+test "summaries from the first version join and show as they did" with scenarios {
+  with_first_version(() => {
+    expect run_command("join b.tch a.tch -o both.tch") == CommandResult {}
+    expect run_command("show both.tch").stdout == """
+      Sensor    HP-7
+      Period    2026-01-01T00:00:00Z to 2026-01-01T09:00:00Z
+      Readings  5
+      Gaps      4
+                2026-01-01T00:00:00Z to 2026-01-01T02:00:00Z (2h0m0s)
+                2026-01-01T02:00:00Z to 2026-01-01T04:00:00Z (2h0m0s)
+                2026-01-01T04:00:00Z to 2026-01-01T07:00:00Z (3h0m0s)
+                2026-01-01T07:00:00Z to 2026-01-01T09:00:00Z (2h0m0s)
+
+      Swing °C  Cycles
+        100.00       1
+
+      Unpaired °C  20.00 540.00 20.00
+
+      """
   })
 }
 
