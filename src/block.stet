@@ -1,7 +1,7 @@
 // A temperature block is a CSV file of one sensor's readings, from the earliest to the latest.
 import csv
 import time
-import ./period { Interval, Reading }
+import ./period { Interval, Row }
 import ./rainflow { Celsius, Temperature }
 import ./summary { Sensor, Summary }
 
@@ -16,7 +16,7 @@ pub fn Reader.new(interval: Interval) -> Reader {
 
 pub fn Reader.add_line(edit self, line: [u8]) { @handle(@rows.add_line(line)) }
 
-// Returns none if the block has no readings.
+// Returns none if the block has no rows.
 pub fn Reader.finish(take self) -> Summary? {
   @handle(@rows.end())
 
@@ -38,12 +38,16 @@ fn Reader.handle(edit self, outcome: csv.LineResult) {
 
 fn Reader.add_row(edit self) {
   sensor = cell(@rows, "sensor")
-  reading = parse_reading(@rows, @interval) else return
+  if sensor.is_empty() and cell(@rows, "celsius").is_empty() and cell(@rows, "time").is_empty() {
+    return
+  }
+
+  row = parse_row(@rows, @interval)
   if edit @summary is some(so_far) {
-    so_far.add(sensor, reading) catch refusal { fail bad_row(@rows, explain(refusal)) }
+    so_far.add(sensor, row) catch refusal { fail bad_row(@rows, explain(refusal)) }
   } else {
     name = Sensor.of(sensor) else fail bad_row(@rows, "the sensor has no name")
-    @summary = Summary(name, reading)
+    @summary = Summary(name, row)
   }
 }
 
@@ -59,16 +63,15 @@ fn cell(rows: csv.LineReader, column: Str) -> Str {
   text.trim()
 }
 
-// Loggers leave the temperature empty when the sensor didn't answer. That's no reading, so the wait
-// for the next one shows as a gap.
-fn parse_reading(rows: csv.LineReader, interval: Interval) -> Reading? {
+// Loggers leave the temperature empty when the sensor didn't answer.
+fn parse_row(rows: csv.LineReader, interval: Interval) -> Row {
   celsius = cell(rows, "celsius")
-  if celsius.is_empty() { return none }
   moment = time.parse(cell(rows, "time"))
     else fail bad_row(rows, "expected a time with a zone, such as 2026-01-31T23:59:00Z")
+  if celsius.is_empty() { return Row { time: moment, temperature: none, interval } }
   temperature = parse_temperature(celsius)
     else fail bad_row(rows, "expected a temperature from -273.15 to 5000")
-  Reading { time: moment, temperature, interval }
+  Row { time: moment, temperature, interval }
 }
 
 // Rounds to the nearest hundredth of a degree.

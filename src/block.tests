@@ -38,7 +38,31 @@ test "an empty temperature leaves a gap" {
 }
 
 test "a block may have no readings" {
-  expect summarize(each(header, "sensor,time,celsius\np,2026-01-01T00:00:00Z,")) is none
+  expect summarize("{header}p,2026-01-01T00:00:00Z,") is some(found) and found.period.readings == 0
+}
+
+test "a block may have no rows" { expect summarize(header + each("", ",,")) is none }
+
+test "a row with all three cells empty is skipped" {
+  row = "p,2026-01-01T00:00:00Z,20"
+  expect summarize("{header},,\n{row}\n , ,\"\"") == summarize(header + row)
+  expect summarize("sensor,time,celsius,note\n{row},\n,,,checked") == summarize(header + row)
+}
+
+test "an empty row's sensor and time are checked" {
+  start = "{header}p,2026-01-01T00:01:00Z,{each("", "20")}\n"
+  expect problem_in("{start}{each("q", "")},2026-01-01T00:02:00Z,")
+    == "3: the sensor isn't the one on the lines above"
+  expect problem_in("{start}p,2026-01-01T00:0{each(0, 1)}:00Z,")
+    == "3: the time isn't after the reading before it"
+  expect problem_in("{start}p,{each("", "2026-01-01 00:02:00")},")
+    == "3: expected a time with a zone, such as 2026-01-31T23:59:00Z"
+  expect problem_in("{header},2026-01-01T00:02:00Z,") == "2: the sensor has no name"
+}
+
+test "a temperature alone isn't skipped" {
+  expect problem_in("{header},,20")
+    == "2: expected a time with a zone, such as 2026-01-31T23:59:00Z"
 }
 
 test "a file with no header isn't taken for an empty block" {

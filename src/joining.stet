@@ -1,5 +1,5 @@
 // Joins any number of summaries, given in any order.
-import ./period { Reading }
+import ./period { Row }
 import ./summary { Refusal, Summary }
 
 // A summary, and what to call it in a message.
@@ -20,18 +20,18 @@ spec fn can_all_combine(parts: [Part]) -> Bool {
   }
 }
 
-spec fn are_summaries_of(parts: [Part], blocks: [List<Reading>]) -> Bool {
+spec fn are_summaries_of(parts: [Part], blocks: [List<Row>]) -> Bool {
   parts.size == blocks.size
     and every i in 0..parts.size { parts[i].summary.is_summary_of(blocks[i]) }
 }
 
-spec fn end_to_end(blocks: [List<Reading>]) -> [Reading] {
+spec fn end_to_end(blocks: [List<Row>]) -> [Row] {
   last = blocks.last() else return []
   end_to_end(blocks[..blocks.size - 1]) + last
 }
 
-// The claims of Summary are about lists of readings, and a list holds at most 2^48.
-spec fn fits_in_list(blocks: [List<Reading>]) -> Bool { end_to_end(blocks).size <= 1 << 48 }
+// The claims of Summary are about lists of rows, and a list holds at most 2^48.
+spec fn fits_in_list(blocks: [List<Row>]) -> Bool { end_to_end(blocks).size <= 1 << 48 }
 
 fn by_start(parts: [Part]) -> List<Part> { parts.sorted_by(part => part.summary.period.first) }
 
@@ -41,18 +41,18 @@ pub fn join(parts: [Part]) -> Summary {
   // Overlapping periods and different sensors are refused, and nothing else is.
   claim succeeds == can_all_combine(parts)
 
-  // The result is exactly the summary of one run over all the parts' readings, in order of time.
-  claim every blocks: List<List<Reading>> {
+  // The result is exactly the summary of one run over all the parts' rows, in order of time.
+  claim every blocks: List<List<Row>> {
     if succeeds and are_summaries_of(by_start(parts), blocks) and fits_in_list(blocks) {
       result.is_summary_of(end_to_end(blocks))
     }
   }
 
-  // It has their sensor, and every one of their gaps.
+  // It has their sensor, and each of their gaps lies within one of its own.
   claim if succeeds {
     every part in parts {
       part.summary.sensor == result.sensor
-        and every gap in part.summary.period.gaps { result.period.gaps.has(gap) }
+        and every gap in part.summary.period.gaps { result.period.has_gap_over(gap.from, gap.to) }
     }
   }
 
@@ -67,10 +67,10 @@ pub fn join(parts: [Part]) -> Summary {
     }
 
     invariant every i in 0..at {
-      every gap in ordered[i].summary.period.gaps { joined.period.gaps.has(gap) }
+      every gap in ordered[i].summary.period.gaps { joined.period.has_gap_over(gap.from, gap.to) }
     }
 
-    invariant every blocks: List<List<Reading>> {
+    invariant every blocks: List<List<Row>> {
       if are_summaries_of(ordered, blocks) and fits_in_list(blocks[..at]) {
         joined.is_summary_of(end_to_end(blocks[..at]))
       }

@@ -421,6 +421,16 @@ test "summaries from the first version join and show as they did" with scenarios
   })
 }
 
+test "a summary from the first version has a reading at each edge" with scenarios {
+  with_first_version(() => {
+    write_file("dead.csv", "sensor,time,celsius\nHP-7,2026-01-01T05:00:00Z,\n")
+    expect run_command("count dead.csv --interval 1h -o dead.tch") == CommandResult {}
+    expect run_command("join a.tch dead.tch b.tch -o with.tch") == CommandResult {}
+    expect run_command("join a.tch b.tch -o without.tch") == CommandResult {}
+    expect read_file_bytes("with.tch") == read_file_bytes("without.tch")
+  })
+}
+
 test "a damaged summary is refused" with scenarios {
   with_tool(() => {
     saved = read_file_bytes("jan.tch") else panic("it was just saved")

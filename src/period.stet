@@ -1,65 +1,104 @@
-// The time that a series of readings covers, and the gaps in it.
+// The time that a series of rows covers, and the gaps in it.
 import bytes { Bytes }
 import ./rainflow { Temperature }
 
 // The longest that the next reading may take, before the wait counts as a gap.
 pub type Interval = Duration where it > 0s, "must be more than zero"
 
-pub data Reading { time: Moment, temperature: Temperature, interval: Interval }
+// A reading, or a missed one if it has no temperature.
+pub data Row { time: Moment, temperature: Temperature?, interval: Interval }
 
-// The times of the readings on either side of a gap.
+// The times of the readings on either side of a gap, or of the period's edge where there's none.
 pub data Gap { from: Moment, to: Moment }
 
 pub type Period {
   pub readonly first: Moment,
   pub readonly last: Moment,
   pub readonly readings: Int,
-  // The last reading's interval, which says whether the next period follows without a gap.
+  // The last row's interval, which says whether the next period's first reading is late.
   pub readonly interval: Interval,
   pub readonly gaps: List<Gap>,
+  // Whether the first and the last row are empty. No reading ends the gap at such an edge, so a
+  // join extends it. The first version's files have a reading at both edges, and neither field.
+  pub readonly starts_empty: Bool = false,
+  pub readonly ends_empty: Bool = false,
 }
   // No two readings have the same time. This also keeps every count far from overflowing.
-  claim 1 <= @readings <= @last.micros() - @first.micros() + 1
-  claim every gap in @gaps { @first <= gap.from < gap.to <= @last }
+  claim 0 <= @readings <= @last.micros() - @first.micros() + 1
+  claim every gap in @gaps { @first <= gap.from <= gap.to <= @last }
+  claim if @readings == 0 {
+    @starts_empty and @ends_empty and @gaps.size == 1
+  } else {
+    every gap in @gaps { gap.from < gap.to }
+  }
+
+  claim if @starts_empty { @gaps.size > 0 and @gaps[0].from == @first }
+  claim if @ends_empty { @gaps.size > 0 and @gaps[@gaps.size - 1].to == @last }
 
 pub Period is Bytes
 
-// Every place where a reading came later than the one before it allowed.
-pub spec fn gaps_in(series: [Reading]) -> [Gap] {
+pub spec fn Row.is_empty(self) -> Bool { @temperature is none }
+
+// A gap ends at a reading, or else at the end of the series.
+pub spec fn gaps_in(series: [Row]) -> [Gap] {
+  last = series.last() else return []
+  ended_gaps(series)
+    + if last.is_empty() { [Gap { from: gap_start(series), to: last.time }] } else { [] }
+}
+
+// One gap for each reading that follows an empty row, or came later than the one before it allowed.
+spec fn ended_gaps(series: [Row]) -> [Gap] {
   n = series.size
-  if n < 2 {
-    []
-  } else {
-    gaps_in(series[..n - 1]) + gap_between(series[n - 2], series[n - 1])
-  }
+  if n < 2 { return [] }
+  (before, row) = (series[..n - 1], series[n - 1])
+  ends_gap = not row.is_empty() and (series[n - 2].is_empty() or is_late(series[n - 2], row))
+  ended_gaps(before) + if ends_gap { [Gap { from: gap_start(before), to: row.time }] } else { [] }
 }
 
-spec fn gap_between(a: Reading, b: Reading) -> [Gap] {
-  is_late = b.time.micros() > a.time.micros() + a.interval.micros()
-  if is_late { [Gap { from: a.time, to: b.time }] } else { [] }
+spec fn is_late(before: Row, row: Row) -> Bool {
+  row.time.micros() > before.time.micros() + before.interval.micros()
 }
 
-pub spec fn Period.is_period_of(self, series: [Reading]) -> Bool {
+// The time of the latest reading, or of the first row if there's none.
+spec fn gap_start(series: [Row]) -> Moment {
+  require series.size > 0
+
+  n = series.size
+  if n > 1 and series[n - 1].is_empty() { gap_start(series[..n - 1]) } else { series[n - 1].time }
+}
+
+pub spec fn Period.is_period_of(self, series: [Row]) -> Bool {
   opaque
 
   n = series.size
-  @readings == n
+  n > 0
+    and @readings == series.count(row => not row.is_empty())
     and @first == series[0].time
     and @last == series[n - 1].time
     and @interval == series[n - 1].interval
     and @gaps == gaps_in(series)
+    and @starts_empty == series[0].is_empty()
+    and @ends_empty == series[n - 1].is_empty()
     and every i in 1..n { series[i - 1].time < series[i].time }
 }
 
-pub fn Period.new(reading: Reading) -> Period {
-  claim result.is_period_of([reading])
+// Whether all of this time lies within one gap.
+pub spec fn Period.has_gap_over(self, from: Moment, to: Moment) -> Bool {
+  any gap in @gaps { gap.from <= from and to <= gap.to }
+}
 
+pub fn Period.new(row: Row) -> Period {
+  claim result.is_period_of([row])
+
+  is_empty = row.temperature is none
   Period {
-    first: reading.time,
-    last: reading.time,
-    readings: 1,
-    interval: reading.interval,
-    gaps: [],
+    first: row.time,
+    last: row.time,
+    readings: if is_empty { 0 } else { 1 },
+    interval: row.interval,
+    gaps: if is_empty { [Gap { from: row.time, to: row.time }] } else { [] },
+    starts_empty: is_empty,
+    ends_empty: is_empty,
   }
 }
 
@@ -67,32 +106,27 @@ pub fn Period.append(edit self, later: Period) {
   proved require @last < later.first
 
   // The result is the period of both series together, with exactly their gaps.
-  claim every first: List<Reading> {
-    every second: List<Reading> {
+  claim every first: List<Row> {
+    every second: List<Row> {
       if (old self).is_period_of(first) and later.is_period_of(second) {
         @is_period_of(first + second)
       }
     }
-  } by {
-    gaps_of_join(first, second)
   }
 
   claim @first == old @first and @last == later.last and @readings == old @readings + later.readings
-  claim every gap in old @gaps + later.gaps { @gaps.has(gap) }
+  claim every gap in old @gaps + later.gaps { @has_gap_over(gap.from, gap.to) }
 
-  if later.first - @last > @interval { @gaps.push(Gap { from: @last, to: later.first }) }
-  @gaps.extend(later.gaps)
+  // A gap between the two periods takes in the gap at each empty edge.
+  if @ends_empty or later.starts_empty or later.first - @last > @interval {
+    from = if @ends_empty { @gaps.remove(@gaps.size - 1).from } else { @last }
+    to = if later.starts_empty { later.gaps[0].to } else { later.first }
+    @gaps.push(Gap { from, to })
+  }
+
+  @gaps.extend(later.gaps[if later.starts_empty { 1 } else { 0 }..])
   @last = later.last
   @readings += later.readings
   @interval = later.interval
-}
-
-proof fn gaps_of_join(first: [Reading], second: [Reading]) {
-  require first.size > 0, second.size > 0
-  claim gaps_in(first + second)
-    == gaps_in(first) + gap_between(first[first.size - 1], second[0]) + gaps_in(second)
-  decreases second.size
-
-  rest = second[..second.size - 1]
-  if rest.size > 0 { gaps_of_join(first, rest) }
+  @ends_empty = later.ends_empty
 }

@@ -1,7 +1,13 @@
 fn minute(n: Int) -> Moment { Moment.from_seconds(60 * n) }
 
-fn period_of(minutes: [Int], interval: Interval) -> Period {
-  periods = minutes.map(n => Period(Reading { time: minute(n), temperature: 20, interval }))
+// Has a row at each of these minutes, which is a reading unless it's also listed in `empty`.
+fn period_of(minutes: [Int], interval: Interval, empty: [Int] = []) -> Period {
+  periods = minutes.map(n => Period(Row {
+    time: minute(n),
+    temperature: if empty.has(n) { none } else { 20 },
+    interval,
+  }))
+
   var whole = periods[0]
   for later in periods[1..] { whole.append(later) }
   whole
@@ -31,4 +37,30 @@ test "when the interval changes, the earlier period says when the next reading i
 
   period.append(period_of([23], 10m))
   expect period.gaps == [gap(21, 23)]
+}
+
+test "empty rows lie in a gap between the readings around them, whatever the interval" {
+  period = period_of([0, 1, 2, 3, 4], each(1s, 1h), empty: [1, 2, 3])
+  expect period.readings == 2 and period.gaps == [gap(0, 4)]
+}
+
+test "with no reading on one side, a gap runs to the period's edge" {
+  expect period_of([0, 1, 2, 3, 4], 1h, empty: [0, 1, 4]).gaps == [gap(0, 2), gap(3, 4)]
+  expect period_of([0, 5], 1h, empty: [0, 5]).gaps == [gap(0, 5)]
+  expect period_of([7], 1h, empty: [7]).gaps == [gap(7, 7)]
+}
+
+test "gaps with no reading between them become one" {
+  var period = period_of([0, 1], 1h, empty: [1])
+  period.append(period_of([2, 3], 1h, empty: [2, 3]))
+  period.append(period_of([4, 5, 6], 1h, empty: [4]))
+  expect period.gaps == [gap(0, 5)]
+}
+
+test "gaps that meet at a reading stay two" {
+  // Each of these periods is one gap from edge to edge, but the middle one has a reading at both.
+  var period = period_of([0, 1], 1m, empty: [0, 1])
+  period.append(period_of([2, 4], 1m))
+  period.append(period_of([5, 6], 1m, empty: [5, 6]))
+  expect period.gaps == [gap(0, 2), gap(2, 4), gap(4, 6)]
 }

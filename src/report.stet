@@ -36,7 +36,8 @@ pub fn contents(summary: Summary) -> Text {
   counts = summary.tally.counts
   var rows: List<List<Text>> = [["Swing °C", "Cycles"]]
   for swing in counts.keys().sorted() { rows.push(["{swing}", "{counts[swing]}"]) }
-  unpaired = summary.tally.unpaired.map(point => "{point}").join(" ")
+  points = summary.tally.unpaired
+  unpaired = if points.is_empty() { "none" } else { points.map(point => "{point}").join(" ") }
   "{heading(summary)}\n{unicode.format_table(rows, [:right, :right])}\nUnpaired °C  {unpaired}\n"
 }
 

@@ -1,6 +1,6 @@
 // All that's kept of one sensor's readings over one period.
 import bytes { Bytes }
-import ./period { Period, Reading }
+import ./period { Period, Row }
 import ./rainflow { Tally, Temperature }
 
 // Names are compared exactly as they're spelled.
@@ -16,26 +16,26 @@ pub type Summary {
 
 pub Summary is Bytes { is_saved = true }
 
-// Why two sets of readings can't be combined.
+// Why two sets of rows can't be combined.
 pub type Refusal = different_sensors | overlap
 
-spec fn temperatures_of(series: [Reading]) -> [Temperature] {
-  series.map(reading => reading.temperature)
+spec fn temperatures_of(series: [Row]) -> [Temperature] {
+  series.filter_map(row => row.temperature)
 }
 
-// Whether this is what one run over these readings gives.
-pub spec fn Summary.is_summary_of(self, series: [Reading]) -> Bool {
+// Whether this is what one run over these rows gives.
+pub spec fn Summary.is_summary_of(self, series: [Row]) -> Bool {
   opaque
 
   @period.is_period_of(series) and @tally.is_count_of(temperatures_of(series))
 }
 
-pub fn Summary.new(sensor: Sensor, reading: Reading) -> Summary {
-  claim result.sensor == sensor and result.is_summary_of([reading])
+pub fn Summary.new(sensor: Sensor, row: Row) -> Summary {
+  claim result.sensor == sensor and result.is_summary_of([row])
 
   var tally = Tally()
-  tally.add(reading.temperature)
-  Summary { sensor, period: Period(reading), tally }
+  if row.temperature is some(temperature) { tally.add(temperature) }
+  Summary { sensor, period: Period(row), tally }
 }
 
 pub fn Summary.sort_counts(edit self) {
@@ -44,22 +44,22 @@ pub fn Summary.sort_counts(edit self) {
   @tally.sort_counts()
 }
 
-// Fails unless readings of this sensor that start at this time can come next.
+// Fails unless rows of this sensor that start at this time can come next.
 fn Summary.check_next(self, sensor: Str, start: Moment) {
   if sensor != @sensor { fail Refusal.different_sensors }
   if start <= @period.last { fail Refusal.overlap }
 }
 
-pub fn Summary.add(edit self, sensor: Str, reading: Reading) {
-  claim succeeds == (sensor == old @sensor and reading.time > old @period.last)
+pub fn Summary.add(edit self, sensor: Str, row: Row) {
+  claim succeeds == (sensor == old @sensor and row.time > old @period.last)
   claim @sensor == old @sensor
-  claim every series: List<Reading> {
-    if succeeds and (old self).is_summary_of(series) { @is_summary_of(series + [reading]) }
+  claim every series: List<Row> {
+    if succeeds and (old self).is_summary_of(series) { @is_summary_of(series + [row]) }
   }
 
-  @check_next(sensor, reading.time)
-  @period.append(Period(reading))
-  @tally.add(reading.temperature)
+  @check_next(sensor, row.time)
+  @period.append(Period(row))
+  if row.temperature is some(temperature) { @tally.add(temperature) }
 }
 
 pub fn Summary.append(edit self, later: Summary) {
@@ -68,9 +68,9 @@ pub fn Summary.append(edit self, later: Summary) {
   claim @sensor == old @sensor and @period.first == old @period.first
   claim if succeeds { @period.last == later.period.last }
 
-  // Joining two summaries gives exactly the summary of one run over their readings.
-  claim every first: List<Reading> {
-    every second: List<Reading> {
+  // Joining two summaries gives exactly the summary of one run over their rows.
+  claim every first: List<Row> {
+    every second: List<Row> {
       if succeeds and (old self).is_summary_of(first) and later.is_summary_of(second) {
         @is_summary_of(first + second)
       }
@@ -79,7 +79,7 @@ pub fn Summary.append(edit self, later: Summary) {
 
   // No gap is lost.
   claim if succeeds {
-    every gap in old @period.gaps + later.period.gaps { @period.gaps.has(gap) }
+    every gap in old @period.gaps + later.period.gaps { @period.has_gap_over(gap.from, gap.to) }
   }
 
   @check_next(later.sensor, later.period.first)

@@ -5,8 +5,8 @@ type Wait = Int where 1 <= it <= 3
 
 data Step { level: Level, wait: Wait, starts_part: Bool }
 
-fn reading(minute: Int, degrees: Int) -> Reading {
-  Reading {
+fn reading(minute: Int, degrees: Int) -> Row {
+  Row {
     time: Moment.from_seconds(60 * minute),
     temperature: rainflow.Celsius(degrees),
     interval: 1m,

@@ -1,9 +1,9 @@
 import codec
-import ./period { Reading }
+import ./period { Row }
 import ./rainflow { Celsius }
 
-fn reading(minute: Int, degrees: Int) -> Reading {
-  Reading { time: Moment.from_seconds(60 * minute), temperature: Celsius(degrees), interval: 1m }
+fn reading(minute: Int, degrees: Int) -> Row {
+  Row { time: Moment.from_seconds(60 * minute), temperature: Celsius(degrees), interval: 1m }
 }
 
 // Has cycles, unpaired points and a gap.
@@ -57,12 +57,37 @@ test "impossible counts are refused even with a right checksum" {
   ])) fails :invalid
 }
 
+test "an empty edge with no gap at it is refused even with a right checksum" {
+  (start, end) = (Moment.epoch(), Moment.from_seconds(60))
+  middle = Moment.from_seconds(30)
+  covered = LoosePeriod {
+    first: start,
+    last: end,
+    readings: 6,
+    interval: 1m,
+    gaps: [period.Gap { from: middle, to: end }],
+    ends_empty: true,
+  }
+
+  expect decode(forged(covered, 2, [20, 90])) succeeds
+  impossible = each(
+    LoosePeriod { ..covered, starts_empty: true },
+    LoosePeriod { ..covered, gaps: [] },
+    LoosePeriod { ..covered, gaps: [period.Gap { from: start, to: middle }] },
+    LoosePeriod { ..covered, gaps: [period.Gap { from: end, to: end }] },
+  )
+
+  expect decode(forged(impossible, 2, [20, 90])) fails :invalid
+}
+
 data LoosePeriod {
   first: Moment,
   last: Moment,
   readings: Int,
   interval: Duration,
   gaps: List<period.Gap>,
+  starts_empty: Bool = false,
+  ends_empty: Bool = false,
 }
 
 data LooseTally { counts: Map<Celsius, Int>, unpaired: List<Celsius> }
