@@ -112,6 +112,8 @@ pub fn Period.append(edit self, later: Period) {
         @is_period_of(first + second)
       }
     }
+  } by {
+    gaps_of_join(first, second)
   }
 
   claim @first == old @first and @last == later.last and @readings == old @readings + later.readings
@@ -129,4 +131,24 @@ pub fn Period.append(edit self, later: Period) {
   @readings += later.readings
   @interval = later.interval
   @ends_empty = later.ends_empty
+}
+
+proof fn gaps_of_join(first: [Row], second: [Row]) {
+  require first.size > 0, second.size > 0
+  spec both = first + second
+  spec own = ended_gaps(second)
+  spec has_no_reading = second[0].is_empty() and own.size == 0
+  claim if has_no_reading { second[second.size - 1].is_empty() }
+  claim gap_start(both) == gap_start(if has_no_reading { first } else { second })
+  claim ended_gaps(both) == if has_no_reading {
+    ended_gaps(first)
+  } else if second[0].is_empty() {
+    ended_gaps(first) + [Gap { from: gap_start(first), to: own[0].to }] + own[1..]
+  } else {
+    ended_gaps(first + [second[0]]) + own
+  }
+  decreases second.size
+
+  rest = second[..second.size - 1]
+  if rest.size > 0 { gaps_of_join(first, rest) }
 }
