@@ -37,6 +37,13 @@ fn Reader.handle(edit self, outcome: csv.LineResult) {
 }
 
 fn Reader.add_row(edit self) {
+  // A row that has a time is never dropped, and if it has no temperature it's in a gap.
+  claim if succeeds and time.parse(cell(@rows, "time")) is some(moment) {
+    @summary is some(so_far)
+      and so_far.period.last == moment
+      and if cell(@rows, "celsius").is_empty() { so_far.period.has_gap_over(moment, moment) }
+  }
+
   sensor = cell(@rows, "sensor")
   if sensor.is_empty() and cell(@rows, "celsius").is_empty() and cell(@rows, "time").is_empty() {
     return

@@ -1,4 +1,6 @@
 // The time that a series of rows covers, and the gaps in it.
+part proofs/period
+
 import bytes { Bytes }
 import ./rainflow { Temperature }
 
@@ -87,6 +89,20 @@ pub spec fn Period.has_gap_over(self, from: Moment, to: Moment) -> Bool {
   any gap in @gaps { gap.from <= from and to <= gap.to }
 }
 
+// No missed reading is hidden, and no gap is stretched over a reading.
+pub proof fn gaps_match_rows(period: Period, series: [Row]) {
+  require period.is_period_of(series)
+  claim every row in series {
+    if row.is_empty() {
+      period.has_gap_over(row.time, row.time)
+    } else {
+      every gap in period.gaps { not (gap.from < row.time < gap.to) }
+    }
+  } by {
+    row_among_gaps(series, row)
+  }
+}
+
 pub fn Period.new(row: Row) -> Period {
   claim result.is_period_of([row])
 
@@ -131,24 +147,4 @@ pub fn Period.append(edit self, later: Period) {
   @readings += later.readings
   @interval = later.interval
   @ends_empty = later.ends_empty
-}
-
-proof fn gaps_of_join(first: [Row], second: [Row]) {
-  require first.size > 0, second.size > 0
-  spec both = first + second
-  spec own = ended_gaps(second)
-  spec has_no_reading = second[0].is_empty() and own.size == 0
-  claim if has_no_reading { second[second.size - 1].is_empty() }
-  claim gap_start(both) == gap_start(if has_no_reading { first } else { second })
-  claim ended_gaps(both) == if has_no_reading {
-    ended_gaps(first)
-  } else if second[0].is_empty() {
-    ended_gaps(first) + [Gap { from: gap_start(first), to: own[0].to }] + own[1..]
-  } else {
-    ended_gaps(first + [second[0]]) + own
-  }
-  decreases second.size
-
-  rest = second[..second.size - 1]
-  if rest.size > 0 { gaps_of_join(first, rest) }
 }
