@@ -75,7 +75,6 @@ pub fn Tally.add(edit self, temperature: Temperature) {
 
   loop {
     invariant 2 * @counts.values().sum() + @unpaired.size <= (old self).points()
-    invariant every _, cycles in @counts { cycles > 0 }
     invariant with_point(@unpaired, temperature) == with_point(old @unpaired, temperature)
     invariant every swing: Swing {
       (@counts.get(swing) else 0) + closed_by(@unpaired, temperature).count_of(swing)

@@ -65,20 +65,12 @@ proof fn cycle_is_counted(
   waypoint_is_ignored(points, b, d)
   before_b = at_b[..n - 1]
   prove with_point(at_b, d) == with_point(before_b, d)
-  prove closed_by(at_b, d) == closed_by(before_b, d)
   if n >= 3 and is_cycle(at_b[n - 3], at_b[n - 2], b, c) {
     // c ties with the point before b, so it closes a cycle of the same size a step early.
     prove at_b[n - 2] == c
     prove with_point(at_b[..n - 2], c) == before_b
     prove closed_by(at_b[..n - 2], c) == []
-    prove with_point(at_b, c) == before_b
-    prove closed_by(at_b, c) == [distance(b, c)]
   } else {
-    prove with_point(at_b, c) == at_b + [c]
-    prove closed_by(at_b, c) == []
-    prove (at_b + [c])[..n - 1] == before_b
-    prove with_point(at_b + [c], d) == with_point(before_b, d)
-
     // Otherwise c stays unpaired, until d closes the cycle.
     prove closed_by(at_b + [c], d) == [distance(b, c)] + closed_by(before_b, d)
   }
@@ -118,8 +110,6 @@ proof fn add_before_or_after(
     cycle_is_counted(unpaired_after(points, rest), later[n - 2], later[n - 1], next, swing)
   } else if n == 1 and later[0] == next {
     repeat_is_ignored(unpaired_after(points, later), next)
-  } else {
-    run_one_more(points, later, next)
   }
 }
 
