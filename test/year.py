@@ -30,7 +30,8 @@ def year_of_readings():
 
 
 def write_block(name, readings):
-    rows = (f"HP-7,{time.isoformat()}Z,{level / 100:.2f}\n" for time, level in readings)
+    cells = ((time, "" if level is None else f"{level / 100:.2f}") for time, level in readings)
+    rows = (f"HP-7,{time.isoformat()}Z,{celsius}\n" for time, celsius in cells)
     pathlib.Path(name).write_text(HEADER + "".join(rows))
 
 
@@ -86,3 +87,21 @@ assert gaps and f"Gaps      {len(gaps)}\n" in report and all(gap in report for g
 pathlib.Path("wear.csv").write_text("up_to,wear\n1,0\n100,2\n600,1000\n")
 total = sum(count * (0 if swing <= 100 else 1 if swing <= 10000 else 500) for swing, count in halves.items())
 assert run("wear", "year.tch", "--table", "wear.csv").endswith(f" {total}, plus any in the gaps\n")
+
+# The same year, with a sensor that only works in March and April, and then from August to November.
+rows = [(time, level if time.month in (3, 4, 8, 9, 10, 11) else None) for time, level in readings]
+write_block("outages.csv", rows)
+run("count", "outages.csv", "--interval", "2h", "-o", "outages.tch")
+for month, block in itertools.groupby(rows, lambda row: row[0].month):
+    write_block(f"{month}.csv", block)
+    run("count", f"{month}.csv", "--interval", "2h", "-o", f"outages-{month}.tch")
+run("join", *(f"outages-{month}.tch" for month in range(12, 0, -1)), "-o", "joined.tch")
+assert pathlib.Path("joined.tch").read_bytes() == pathlib.Path("outages.tch").read_bytes()
+
+report = run("show", "joined.tch")
+assert shown_half_cycles(report) == astm_half_cycles(level for _, level in rows if level is not None)
+spring = [time for time in times if time.month in (3, 4)]
+autumn = [time for time in times if time.month in (8, 9, 10, 11)]
+outages = [(times[0], spring[0]), (spring[-1], autumn[0]), (autumn[-1], times[-1])]
+assert f"Readings  {len(spring) + len(autumn)}\nGaps      3\n" in report
+assert all(f"{a.isoformat()}Z to {b.isoformat()}Z" in report for a, b in outages)
