@@ -1,18 +1,24 @@
-// Draws what a logger might write, and says what a report on it must begin with. This is written
-// from the planners' rules, and calls none of the program's code.
+// Draws what a logger might write, and says what a report on it must be. This is written from the
+// planners' rules, and calls none of the program's code.
 import time
+import ./textbook
 
 // So few levels make ties and plateaus common.
 type Level = Int where 0 <= it <= 5
+
+// Any temperature, with one more digit than is kept.
+type Thousandths = Int where -273_150 <= it <= 5_000_000
+
+pub type Heat = degrees(Level) | thousandths(Thousandths)
 
 // The minutes since the row before. With this interval, a row may be early, on time or late.
 type Wait = Int where 1 <= it <= 3
 pub const interval = 2m
 
-// A row that has no level is empty.
-pub data Step { level: Level?, wait: Wait, starts_block: Bool }
+// A row that has no heat is empty.
+pub data Step { heat: Heat?, wait: Wait, starts_block: Bool }
 
-pub data Line { sensor: Text = "pipe", time: Moment, level: Level? }
+pub data Line { sensor: Text = "pipe", time: Moment, heat: Heat? }
 
 // The steps' lines, cut into consecutive blocks.
 pub fn blocks_of(steps: [Step]) -> List<List<Line>> {
@@ -20,7 +26,7 @@ pub fn blocks_of(steps: [Step]) -> List<List<Line>> {
   for step in steps {
     now += 1m * step.wait
     if step.starts_block or blocks.is_empty() { blocks.push([]) }
-    blocks[blocks.size - 1].push(Line { time: now, level: step.level })
+    blocks[blocks.size - 1].push(Line { time: now, heat: step.heat })
   }
 
   blocks
@@ -28,16 +34,29 @@ pub fn blocks_of(steps: [Step]) -> List<List<Line>> {
 
 fn time_text(moment: Moment) -> Text { time.Timestamp.of(moment).text() }
 
+fn decimal_text(units: Int, places: Int) -> Text {
+  (size, one) = (units.abs(), 10.pow(places))
+  "{if units < 0 { "-" } else { "" }}{size / one}.{(size % one).zero_pad(places)}"
+}
+
+fn heat_text(heat: Heat?) -> Text {
+  match heat {
+    none => ""
+    some(:degrees(level)) => "{level}"
+    some(:thousandths(units)) => decimal_text(units, 3)
+  }
+}
+
 pub fn csv_of(lines: [Line]) -> Text {
   var text = "sensor,time,celsius\n"
   for line in lines {
-    text.add("{line.sensor},{time_text(line.time)},{line.level.map(level => "{level}") else ""}\n")
+    text.add("{line.sensor},{time_text(line.time)},{heat_text(line.heat)}\n")
   }
 
   text
 }
 
-pub fn Line.is_reading(self) -> Bool { @level is not none }
+pub fn Line.is_reading(self) -> Bool { @heat is not none }
 
 // The gap around each empty row, and the one before each late reading.
 fn gaps_of(lines: [Line]) -> List<(Moment, Moment)> {
@@ -55,7 +74,7 @@ fn gaps_of(lines: [Line]) -> List<(Moment, Moment)> {
   gaps
 }
 
-pub fn heading_of(lines: [Line]) -> Text {
+fn heading_of(lines: [Line]) -> Text {
   gaps = gaps_of(lines)
   var text = "Sensor    pipe\n"
   text.add("Period    {time_text(lines[0].time)} to {time_text(lines[lines.size - 1].time)}\n")
@@ -65,4 +84,46 @@ pub fn heading_of(lines: [Line]) -> Text {
   }
 
   text
+}
+
+// Rounds to the nearest, and a tie to the even one.
+fn hundredths_of(heat: Heat) -> Int {
+  match heat {
+    :degrees(level) => 100 * level
+    :thousandths(units) => {
+      (below, rest) = (units.floor_div(10), units.floor_mod(10))
+      if rest > 5 or (rest == 5 and below % 2 != 0) { below + 1 } else { below }
+    }
+  }
+}
+
+// The cycles and the unpaired points, in hundredths of a degree.
+fn counts_of(lines: [Line]) -> textbook.Counted {
+  textbook.count(lines.filter_map(line => line.heat).map(heat => hundredths_of(heat)))
+}
+
+fn right_aligned(rows: [List<Text>]) -> Text {
+  var text = ""
+  for row in rows {
+    cells = List.filled_by(row.size, column => {
+      row[column].pad_start(rows.map(other => other[column].char_count()).max() else 0)
+    })
+
+    text.add("{cells.join("  ")}\n")
+  }
+
+  text
+}
+
+// What `show` prints.
+pub fn contents_of(lines: [Line]) -> Text {
+  counted = counts_of(lines)
+  var rows: List<List<Text>> = [["Swing °C", "Cycles"]]
+  for size in counted.cycles.sorted() {
+    rows.push_unique([decimal_text(size, 2), "{counted.cycles.count(other => other == size)}"])
+  }
+
+  points = counted.unpaired.map(point => decimal_text(point, 2))
+  unpaired = if points.is_empty() { "none" } else { points.join(" ") }
+  "{heading_of(lines)}\n\n{right_aligned(rows)}\nUnpaired °C  {unpaired}\n"
 }

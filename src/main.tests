@@ -314,14 +314,9 @@ fn count_lines(name: Str, lines: [logs.Line]) -> CommandResult {
   run_command("count {name}.csv --interval {logs.interval} -o {name}.tch")
 }
 
-// What `show` prints for NAME.tch: its heading, and then its counts and unpaired points.
-fn shown(name: Str) -> (Text, Text) {
-  printed = run_command("show {name}.tch").stdout
-  (heading, rest) = printed.cut_text("\n\n")
-  (heading, rest else "")
-}
+fn printed(stdout: Text) -> CommandResult { CommandResult { stdout } }
 
-test "every summary shows the period and gaps of its rows" (
+test "every summary shows the period, gaps and cycles of its rows" (
   first: logs.Step,
   later: List<logs.Step>,
 ) with scenarios {
@@ -330,22 +325,22 @@ test "every summary shows the period and gaps of its rows" (
     var lines = List<logs.Line>()
     for at, block_lines in blocks {
       expect count_lines("block{at}", block_lines) == CommandResult {}
-      expect shown("block{at}").0 == logs.heading_of(block_lines)
+      expect run_command("show block{at}.tch") == printed(logs.contents_of(block_lines))
 
       lines.extend(block_lines)
       earlier = if at == 0 { "" } else { " total{at - 1}.tch" }
       expect run_command("join block{at}.tch{earlier} -o total{at}.tch") == CommandResult {}
-      expect shown("total{at}").0 == logs.heading_of(lines)
+      expect run_command("show total{at}.tch") == printed(logs.contents_of(lines))
     }
 
     expect count_lines("run", lines) == CommandResult {}
     expect read_file_bytes("total{blocks.size - 1}.tch") == read_file_bytes("run.tch")
 
-    // Empty rows change no count or unpaired point.
+    // Empty rows change no count or unpaired point, as the model ignores them there.
     readings = lines.filter(line => line.is_reading())
     if not readings.is_empty() {
       expect count_lines("readings", readings) == CommandResult {}
-      expect shown("run").1 == shown("readings").1
+      expect run_command("show readings.tch") == printed(logs.contents_of(readings))
     }
   })
 }
@@ -356,9 +351,9 @@ test "no row is combined with a period that it's in, or with another sensor" (
 ) with scenarios {
   lines = logs.blocks_of([first] + later).flat_map(block_lines => block_lines)
   last = lines[lines.size - 1]
-  level = sim.one_of(lines).level
-  repeated = logs.Line { time: sim.one_of(lines).time, level }
-  foreign = logs.Line { sensor: "other", time: last.time + 1m, level }
+  heat = sim.one_of(lines).heat
+  repeated = logs.Line { time: sim.one_of(lines).time, heat }
+  foreign = logs.Line { sensor: "other", time: last.time + 1m, heat }
   scenarios.run(main, autostart: false, () => {
     expect count_lines("good", lines) == CommandResult {}
     for (name, stray, reason) in [

@@ -1,3 +1,5 @@
+import ./textbook
+
 // So few levels make ties and plateaus common.
 type Level = Int where 0 <= it <= 5
 
@@ -14,35 +16,10 @@ fn tally_with(counts: [(Int, Int)], unpaired: [Int]) -> Tally {
   tally
 }
 
-// The textbook method, on the whole series at once: keep the turning points, and then remove any
-// swing that's no larger than both of its neighbors. It works from the end, unlike the real code.
 fn slow_tally(degrees: [Int]) -> Tally {
-  var levels = copy degrees
-  levels.dedup()
-  var points = List<Int>()
-  for at, level in levels {
-    is_end = at == 0 or at == levels.size - 1
-    if is_end or (levels[at - 1] < level) == (levels[at + 1] < level) { points.push(level) }
-  }
-
-  var counts = Map<Int, Int>()
-  while last_inner_swing(points) is some(at) {
-    counts.increment((points[at] - points[at + 1]).abs())
-    points.remove_range(at, at + 2)
-  }
-
-  tally_with(counts.map((swing, cycles) => (swing, cycles)), points)
-}
-
-fn last_inner_swing(points: [Int]) -> Int? {
-  for at in reverse 1..points.size - 2 {
-    swing = (points[at] - points[at + 1]).abs()
-    before = (points[at - 1] - points[at]).abs()
-    after = (points[at + 1] - points[at + 2]).abs()
-    if swing <= before and swing <= after { return at }
-  }
-
-  none
+  counted = textbook.count(degrees)
+  counts = counted.cycles.map(swing => (swing, counted.cycles.count(other => other == swing)))
+  tally_with(counts, counted.unpaired)
 }
 
 test "the example in ASTM E1049 has one whole cycle" {
