@@ -15,18 +15,24 @@ pub type Heat = degrees(Level) | thousandths(Thousandths)
 type Wait = Int where 1 <= it <= 3
 pub const interval = 2m
 
-// A row that has no heat is empty.
-pub data Step { heat: Heat?, wait: Wait, starts_block: Bool }
+// The microseconds that are added to a wait, so that a row may be only just late.
+type Jitter = Int where -1 <= it <= 1
 
-pub data Line { sensor: Text = "pipe", time: Moment, heat: Heat? }
+// The minutes that a row's zone is ahead of UTC.
+type Zone = Int where -1439 <= it <= 1439
+
+// A row that has no heat is empty.
+pub data Step { heat: Heat?, wait: Wait, jitter: Jitter, zone: Zone, starts_block: Bool }
+
+pub data Line { sensor: Text = "pipe", time: Moment, zone: Zone = 0, heat: Heat? }
 
 // The steps' lines, cut into consecutive blocks.
 pub fn blocks_of(steps: [Step]) -> List<List<Line>> {
   var blocks = List<List<Line>>(), now = Moment.epoch()
   for step in steps {
-    now += 1m * step.wait
+    now += 1m * step.wait + 1us * step.jitter
     if step.starts_block or blocks.is_empty() { blocks.push([]) }
-    blocks[blocks.size - 1].push(Line { time: now, heat: step.heat })
+    blocks[blocks.size - 1].push(Line { time: now, zone: step.zone, heat: step.heat })
   }
 
   blocks
@@ -47,13 +53,54 @@ fn heat_text(heat: Heat?) -> Text {
   }
 }
 
-pub fn csv_of(lines: [Line]) -> Text {
-  var text = "sensor,time,celsius\n"
-  for line in lines {
-    text.add("{line.sensor},{time_text(line.time)},{heat_text(line.heat)}\n")
+fn local_time_text(moment: Moment, zone: Zone) -> Text {
+  if zone == 0 { return time_text(moment) }
+  (sign, minutes) = (if zone < 0 { "-" } else { "+" }, zone.abs())
+  offset = "{sign}{(minutes / 60).zero_pad(2)}:{(minutes % 60).zero_pad(2)}"
+  time_text(moment + 1m * zone).replace("Z", offset)
+}
+
+pub type Column = sensor | time | celsius | note
+pub type Quoting = bare | spaced | quoted
+
+// The ways that two loggers' files may differ and still mean the same.
+pub data Layout {
+  // The columns that come first. Any others that a block needs follow them.
+  leading: List<Column> = [],
+  quoting: Quoting = :bare,
+  has_byte_order_mark: Bool = false,
+  has_carriage_returns: Bool = false,
+  has_blank_rows: Bool = false,
+  has_last_newline: Bool = true,
+}
+
+fn cell_text(line: Line, column: Column, quoting: Quoting) -> Text {
+  text = match column {
+    :sensor => line.sensor
+    :time => local_time_text(line.time, line.zone)
+    :celsius => heat_text(line.heat)
+    :note => return "\"valve 2\"\", open,\nthen shut\""
   }
 
-  text
+  match quoting {
+    :bare => text
+    :spaced => " {text} "
+    :quoted => "\"{text}\""
+  }
+}
+
+pub fn csv_of(lines: [Line], layout: Layout) -> Text {
+  var columns = List<Column>()
+  for column in layout.leading + [:sensor, :time, :celsius] { columns.push_unique(column) }
+  var rows: List<Text> = [columns.map(column => column.name).join(",")]
+  for line in lines {
+    if layout.has_blank_rows { rows.push(",".repeat(columns.size - 1)) }
+    rows.push(columns.map(column => cell_text(line, column, layout.quoting)).join(","))
+  }
+
+  if layout.has_last_newline { rows.push("") }
+  mark = if layout.has_byte_order_mark { "\u{feff}" } else { "" }
+  "{mark}{rows.join(if layout.has_carriage_returns { "\r\n" } else { "\n" })}"
 }
 
 pub fn Line.is_reading(self) -> Bool { @heat is not none }

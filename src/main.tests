@@ -309,8 +309,12 @@ test "empty rows can overlap, or be from another sensor" with scenarios {
 }
 
 // Counts these lines into NAME.tch.
-fn count_lines(name: Str, lines: [logs.Line]) -> CommandResult {
-  write_file("{name}.csv", logs.csv_of(lines))
+fn count_lines(
+  name: Str,
+  lines: [logs.Line],
+  layout: logs.Layout = logs.Layout {},
+) -> CommandResult {
+  write_file("{name}.csv", logs.csv_of(lines, layout))
   run_command("count {name}.csv --interval {logs.interval} -o {name}.tch")
 }
 
@@ -319,12 +323,13 @@ fn printed(stdout: Text) -> CommandResult { CommandResult { stdout } }
 test "every summary shows the period, gaps and cycles of its rows" (
   first: logs.Step,
   later: List<logs.Step>,
+  layout: logs.Layout,
 ) with scenarios {
   blocks = logs.blocks_of([first] + later)
   scenarios.run(main, autostart: false, () => {
     var lines = List<logs.Line>()
     for at, block_lines in blocks {
-      expect count_lines("block{at}", block_lines) == CommandResult {}
+      expect count_lines("block{at}", block_lines, layout) == CommandResult {}
       expect run_command("show block{at}.tch") == printed(logs.contents_of(block_lines))
 
       lines.extend(block_lines)
