@@ -40,7 +40,7 @@ pub fn blocks_of(steps: [Step]) -> List<List<Line>> {
 
 fn time_text(moment: Moment) -> Text { time.Timestamp.of(moment).text() }
 
-fn decimal_text(units: Int, places: Int) -> Text {
+pub fn decimal_text(units: Int, places: Int) -> Text {
   (size, one) = (units.abs(), 10.pow(places))
   "{if units < 0 { "-" } else { "" }}{size / one}.{(size % one).zero_pad(places)}"
 }
@@ -106,7 +106,7 @@ pub fn csv_of(lines: [Line], layout: Layout) -> Text {
 pub fn Line.is_reading(self) -> Bool { @heat is not none }
 
 // The gap around each empty row, and the one before each late reading.
-fn gaps_of(lines: [Line]) -> List<(Moment, Moment)> {
+pub fn gaps_of(lines: [Line]) -> List<(Moment, Moment)> {
   var gaps = List<(Moment, Moment)>()
   for at, line in lines {
     before = lines[..at].last_where(other => other.is_reading())?.time
@@ -121,7 +121,7 @@ fn gaps_of(lines: [Line]) -> List<(Moment, Moment)> {
   gaps
 }
 
-fn heading_of(lines: [Line]) -> Text {
+pub fn heading_of(lines: [Line]) -> Text {
   gaps = gaps_of(lines)
   var text = "Sensor    pipe\n"
   text.add("Period    {time_text(lines[0].time)} to {time_text(lines[lines.size - 1].time)}\n")
@@ -145,11 +145,11 @@ fn hundredths_of(heat: Heat) -> Int {
 }
 
 // The cycles and the unpaired points, in hundredths of a degree.
-fn counts_of(lines: [Line]) -> textbook.Counted {
+pub fn counts_of(lines: [Line]) -> textbook.Counted {
   textbook.count(lines.filter_map(line => line.heat).map(heat => hundredths_of(heat)))
 }
 
-fn right_aligned(rows: [List<Text>]) -> Text {
+pub fn right_aligned(rows: [List<Text>]) -> Text {
   var text = ""
   for row in rows {
     cells = List.filled_by(row.size, column => {

@@ -5,6 +5,7 @@ import server/scenarios {
 }
 import sim
 import ./logs
+import ./wear_tables
 
 const january = """
   sensor,time,celsius
@@ -144,6 +145,20 @@ test "wear weights each band, and shows the gaps" with scenarios {
     }
 
     expect run_command("wear jan.tch --table wear.csv").stdout.ends_with(" 0.000551\n")
+  })
+}
+
+test "wear is shown to ten significant digits" with scenarios {
+  with_tool(() => {
+    write_file("wear.csv", "up_to,wear\n600,0.33333333333333\n")
+    expect run_command("wear jan.tch --table wear.csv").stdout.ends_with("""
+        600.00       1           2  0.6666666667
+
+      Wear from cycles             0.3333333333
+      Wear from unfinished swings  0.3333333333
+      Total wear                   0.6666666667
+
+      """)
   })
 }
 
@@ -346,6 +361,27 @@ test "every summary shows the period, gaps and cycles of its rows" (
     if not readings.is_empty() {
       expect count_lines("readings", readings) == CommandResult {}
       expect run_command("show readings.tch") == printed(logs.contents_of(readings))
+    }
+  })
+}
+
+test "wear shows each band's wear, the totals and the gaps, or names a swing that's off the table" (
+  first: logs.Step,
+  later: List<logs.Step>,
+  plan: wear_tables.Plan,
+) with scenarios {
+  lines = logs.blocks_of([first] + later).flat_map(block_lines => block_lines)
+  weights = wear_tables.table_for(lines, plan)
+  scenarios.run(main, autostart: false, () => {
+    expect count_lines("run", lines) == CommandResult {}
+    write_file("wear.csv", weights.csv())
+    outcome = run_command("wear run.tch --table wear.csv")
+    refusals = weights.uncovered(lines)
+      .map(swing => failure(1, "wear.csv: no row covers a swing of {swing} °C"))
+    if refusals.is_empty() {
+      expect outcome == printed(weights.report_on(lines))
+    } else {
+      expect refusals.has(outcome)
     }
   })
 }

@@ -88,6 +88,18 @@ pathlib.Path("wear.csv").write_text("up_to,wear\n1,0\n100,2\n600,1000\n")
 total = sum(count * (0 if swing <= 100 else 1 if swing <= 10000 else 500) for swing, count in halves.items())
 assert run("wear", "year.tch", "--table", "wear.csv").endswith(f" {total}, plus any in the gaps\n")
 
+# The report splits that total by band, and between cycles and unfinished swings.
+_, bands, totals = run("wear", "year.tch", "--table", "wear.csv").split("\n\n")
+of_cycles = of_unfinished = 0
+limits = [(0, 100, 0), (100, 10000, 2), (10000, 60000, 1000)]
+for row, (above, up_to, wear) in zip(bands.splitlines()[1:], limits, strict=True):
+    cycles, unfinished, amount = map(int, row.split()[1:])
+    in_band = sum(count for swing, count in halves.items() if above < swing <= up_to)
+    assert cycles > 0 and 2 * cycles + unfinished == in_band and 2 * amount == in_band * wear
+    of_cycles += cycles * wear
+    of_unfinished += unfinished * wear // 2
+assert [int(line.split()[-1]) for line in totals.splitlines()[:2]] == [of_cycles, of_unfinished]
+
 # The same year, with a sensor that only works in March and April, and then from August to November.
 rows = [(time, level if time.month in (3, 4, 8, 9, 10, 11) else None) for time, level in readings]
 write_block("outages.csv", rows)
