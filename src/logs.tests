@@ -13,7 +13,7 @@ pub type Heat = degrees(Level) | thousandths(Thousandths)
 
 // The minutes since the row before. With this interval, a row may be early, on time or late.
 type Wait = Int where 1 <= it <= 3
-pub const interval = 2m
+const usual_interval = 2m
 
 // The microseconds that are added to a wait, so that a row may be only just late.
 type Jitter = Int where -1 <= it <= 1
@@ -24,7 +24,13 @@ type Zone = Int where -1439 <= it <= 1439
 // A row that has no heat is empty.
 pub data Step { heat: Heat?, wait: Wait, jitter: Jitter, zone: Zone, starts_block: Bool }
 
-pub data Line { sensor: Text = "pipe", time: Moment, zone: Zone = 0, heat: Heat? }
+pub data Line {
+  sensor: Text = "pipe",
+  time: Moment,
+  zone: Zone = 0,
+  heat: Heat?,
+  interval: Duration = usual_interval,  // the one that its block is counted with
+}
 
 // The steps' lines, cut into consecutive blocks.
 pub fn blocks_of(steps: [Step]) -> List<List<Line>> {
@@ -113,7 +119,7 @@ pub fn gaps_of(lines: [Line]) -> List<(Moment, Moment)> {
     after = lines[at..].first_where(other => other.is_reading())?.time
     if not line.is_reading() {
       gaps.push_unique((before else lines[0].time, after else lines[lines.size - 1].time))
-    } else if before is some(previous) and line.time - previous > interval {
+    } else if before is some(previous) and line.time - previous > lines[at - 1].interval {
       gaps.push_unique((previous, line.time))
     }
   }

@@ -330,7 +330,7 @@ fn count_lines(
   layout: logs.Layout = logs.Layout {},
 ) -> CommandResult {
   write_file("{name}.csv", logs.csv_of(lines, layout))
-  run_command("count {name}.csv --interval {logs.interval} -o {name}.tch")
+  run_command("count {name}.csv --interval {lines[0].interval} -o {name}.tch")
 }
 
 fn printed(stdout: Text) -> CommandResult { CommandResult { stdout } }
@@ -362,6 +362,39 @@ test "every summary shows the period, gaps and cycles of its rows" (
       expect count_lines("readings", readings) == CommandResult {}
       expect run_command("show readings.tch") == printed(logs.contents_of(readings))
     }
+  })
+}
+
+test "summaries with different intervals can be joined in any grouping and order" (
+  first: logs.Step,
+  later: List<logs.Step>,
+) with scenarios {
+  blocks = logs.blocks_of([first] + later).map(lines => {
+    interval = sim.one_of([1m, 2m, 3m])
+    lines.map(line => logs.Line { ..line, interval })
+  })
+
+  scenarios.run(main, autostart: false, () => {
+    var names = List<Text>()
+    for at, lines in blocks {
+      expect count_lines("block{at}", lines) == CommandResult {}
+      names.push("block{at}.tch")
+    }
+
+    // Each round joins two or more neighbors, until one summary is left.
+    while names.size > 1 {
+      start = Sim.below(names.size - 1)
+      end = start + 2 + Sim.below(names.size - start - 1)
+      var given = List<Text>()
+      for name in names[start..end] { given.insert(Sim.below(given.size + 1), name) }
+      joined = "joined{names.size}.tch"
+      expect run_command("join {given.join(" ")} -o {joined}") == CommandResult {}
+      names.remove_range(start, end)
+      names.insert(start, joined)
+    }
+
+    expect run_command("show {names[0]}")
+      == printed(logs.contents_of(blocks.flat_map(lines => lines)))
   })
 }
 
