@@ -113,3 +113,30 @@ test "a file from the first version still reads" {
   ) else panic("that's hex")
   expect decode(file) == sample()
 }
+
+fn missed(minute: Int) -> Row {
+  Row { time: Moment.from_seconds(60 * minute), temperature: none, interval: 1m }
+}
+
+test "files from the second version, which has empty rows, still read" {
+  var with_empty_edges = Summary("pipe", missed(0))
+  for row in [reading(1, -20), reading(2, 500), reading(5, 100), reading(6, 540), missed(7)] {
+    with_empty_edges.add("pipe", row)
+  }
+
+  (hex, expected) = each(
+    (
+      "895443480d0a83997dcdb5cdde82a7667ae2ee0230f8fffff0d200006219409c014470697065879e22a54be54fc0"
+        + "903b9f1fa1f8bba302610ab8151b00879303001b00a3e1111b000e27071b00b108191b002a75151b00879303"
+        + "010004011b00b1081962c964f1",
+      with_empty_edges,
+    ),
+    (
+      "895443480d0a83997dcdb5cdde82a7667ae240604470697065879e22a54be54fc0903b9f1fa1f8bba102610ab815"
+        + "00001b008793030100000100f466fcbf",
+      Summary("pipe", missed(0)),
+    ),
+  )
+
+  expect decode(codec.from_hex(hex) else panic("that's hex")) == expected
+}
