@@ -37,6 +37,12 @@ pub type Period {
   claim if @starts_empty { @gaps.size > 0 and @gaps[0].from == @first }
   claim if @ends_empty { @gaps.size > 0 and @gaps[@gaps.size - 1].to == @last }
 
+  // The gaps are in order and don't overlap. Two may meet at a reading.
+  claim every i in 1..@gaps.size { @gaps[i - 1].to <= @gaps[i].from }
+
+  // Each end of a gap is a reading or an empty edge.
+  claim @gaps.size < @readings + [@starts_empty, @ends_empty].count(is_empty => is_empty)
+
 pub Period is Bytes
 
 pub spec fn Row.is_empty(self) -> Bool { @temperature is none }

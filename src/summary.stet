@@ -14,6 +14,9 @@ pub type Summary {
   // Each cycle uses up two readings, and each unpaired point one.
   claim @tally.points() <= @period.readings
 
+  // The latest reading is always unpaired, and the next summary's swings start from it.
+  claim if @period.readings > 0 { @tally.unpaired.size > 0 }
+
 pub Summary is Bytes { is_saved = true }
 
 // Why two sets of rows can't be combined.

@@ -80,6 +80,46 @@ test "an empty edge with no gap at it is refused even with a right checksum" {
   expect decode(forged(impossible, 2, [20, 90])) fails :invalid
 }
 
+// Has these gaps, which are given in seconds, in a period of one minute.
+fn with_gaps(gaps: [(Int, Int)], readings: Int = 6) -> LoosePeriod {
+  LoosePeriod {
+    first: Moment.epoch(),
+    last: Moment.from_seconds(60),
+    readings,
+    interval: 1s,
+    gaps: gaps.map(((from, to)) => period.Gap {
+      from: Moment.from_seconds(from),
+      to: Moment.from_seconds(to),
+    }),
+  }
+}
+
+test "gaps that overlap or are out of order are refused even with a right checksum" {
+  expect decode(forged(with_gaps([(0, 20), (20, 30), (40, 60)]), 2, [20, 90])) succeeds
+  impossible = each(
+    with_gaps([(20, 30), (0, 20)]),
+    with_gaps([(0, 21), (20, 30)]),
+    with_gaps([(0, 20), (0, 20)]),
+    with_gaps([(0, 60), (20, 30)]),
+    with_gaps([(0, 20), (40, 60), (20, 30)]),
+  )
+
+  expect decode(forged(impossible, 2, [20, 90])) fails :invalid
+}
+
+test "more gaps than the readings can separate are refused even with a right checksum" {
+  gaps: List<(Int, Int)> = [(0, 10), (10, 20), (20, 30), (30, 60)]
+  expect decode(forged(with_gaps(gaps, readings: 5), 1, [20, 90])) succeeds
+  covered = with_gaps(gaps, readings: 4)
+  expect decode(forged(covered, 1, [20, 90])) fails :invalid
+  expect decode(forged(LoosePeriod { ..covered, starts_empty: true }, 1, [20, 90])) succeeds
+  expect decode(forged(LoosePeriod { ..covered, ends_empty: true }, 1, [20, 90])) succeeds
+}
+
+test "readings with no unpaired point are refused even with a right checksum" {
+  expect decode(forged(with_gaps([]), 2, [])) fails :invalid
+}
+
 data LoosePeriod {
   first: Moment,
   last: Moment,
