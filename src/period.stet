@@ -109,6 +109,18 @@ pub proof fn gaps_match_rows(period: Period, series: [Row]) {
   }
 }
 
+// No wait that's longer than the interval is hidden, whether the rows around it are empty or not.
+pub proof fn long_waits_are_gaps(period: Period, series: [Row]) {
+  require period.is_period_of(series)
+  claim every i in 1..series.size {
+    if series[i].time - series[i - 1].time > series[i - 1].interval {
+      period.has_gap_over(series[i - 1].time, series[i].time)
+    }
+  } by {
+    wait_among_gaps(series, i)
+  }
+}
+
 pub fn Period.new(row: Row) -> Period {
   claim result.is_period_of([row])
 

@@ -46,6 +46,25 @@ proof fn row_among_gaps(series: [Row], row: Row) {
   if rest.has(row) { row_among_gaps(rest, row) }
 }
 
+// A long wait is in a gap that has ended or in the one that's still open.
+proof fn wait_among_gaps(series: [Row], at: Int) {
+  require 1 <= at < series.size, every i in 1..series.size { series[i - 1].time < series[i].time }
+
+  spec last = series[series.size - 1]
+  claim series[at].time <= last.time
+  claim if is_late(series[at - 1], series[at]) {
+    (any gap in ended_gaps(series) {
+      gap.from <= series[at - 1].time and series[at].time <= gap.to
+    }) or (last.is_empty() and gap_start(series) <= series[at - 1].time)
+  }
+
+  decreases series.size
+
+  rest = series[..series.size - 1]
+  gaps_end_in_time(rest)
+  if at < rest.size { wait_among_gaps(rest, at) }
+}
+
 proof fn gaps_end_in_time(series: [Row]) {
   require series.size > 0, every i in 1..series.size { series[i - 1].time < series[i].time }
   claim gap_start(series) <= series[series.size - 1].time
