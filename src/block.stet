@@ -1,5 +1,6 @@
 // A temperature block is a CSV file of one sensor's readings, from the earliest to the latest.
 import csv
+import decimal
 import time
 import ./period { Interval, Row }
 import ./rainflow { Celsius, Temperature }
@@ -84,5 +85,26 @@ fn parse_row(rows: csv.LineReader, interval: Interval) -> Row {
 // Rounds to the nearest hundredth of a degree.
 fn parse_temperature(text: Str) -> Temperature? {
   exact = Celsius.read(text)
-  Temperature.of(try (exact else Celsius.from_float(try text.to_float(), :half_even)))
+  Temperature.of(try (exact else round_to_hundredths(text)))
+}
+
+// This goes by the digits as written, since a float would turn 2.6749999999999998 into a tie.
+fn round_to_hundredths(text: Str) -> Celsius? {
+  number = try decimal.split(text)
+  var kept = 0, wanted = number.whole.size + number.exponent + 3, has_more = false
+  for digits in [number.whole, number.fraction] {
+    for digit in digits.bytes {
+      if wanted > 0 {
+        kept = try (try kept.checked_mul(10)).checked_add(Int(digit) - '0')
+        wanted -= 1
+      } else if digit != '0' {
+        has_more = true
+      }
+    }
+  }
+
+  // The digits after the thousandths can only break a tie, so a single 1 stands in for them.
+  padded = try decimal.from_digits(kept, max(wanted, 0) - 3, 4)
+  ten_thousandths = if has_more { padded + 1 } else { padded }
+  Celsius.from_ratio(ten_thousandths, if number.is_negative { -10_000 } else { 10_000 }, :half_even)
 }

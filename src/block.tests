@@ -12,16 +12,57 @@ fn problem_in(text: Str) -> Text {
 }
 
 test parse_temperature {
-  "20"                 => 20
-  "-273.15"            => -273.15
-  "5e3"                => 5000
-  "20.125"             => 20.12
-  "538.13599999999997" => 538.14
-  "-273.16"            => none
-  "9999"               => none
-  "1e400"              => none
-  "NaN"                => none
-  "20C"                => none
+  "20"                       => 20
+  "-273.15"                  => -273.15
+  "5e3"                      => 5000
+  "20.125"                   => 20.12
+  "538.13599999999997"       => 538.14
+  "20.135"                   => 20.14
+  "-20.125"                  => -20.12
+  "2.6749999999999998"       => 2.67
+  "20.125000000000000001"    => 20.13
+  "-273.154"                 => -273.15
+  "5000.005"                 => 5000
+  "1e-400"                   => 0
+  "2e0001"                   => 20
+  "0e99999999999999999999"   => 0
+  "1e-99999999999999999999"  => 0
+  "1e99999999999999999999"   => none
+  "922337203685477.580001"   => none
+  "99999999999999999999.125" => none
+  "5000.006"                 => none
+  "."                        => none
+  "-273.16"                  => none
+  "9999"                     => none
+  "1e400"                    => none
+  "NaN"                      => none
+  "20C"                      => none
+}
+
+type Hundredths = Int where -27_315 < it < 500_000
+type Digit = Int where 0 <= it <= 9
+type Repeats = Int where 0 <= it <= 30
+
+test "a temperature is rounded from all of its digits" (
+  hundredths: Hundredths,
+  third_place: Digit,
+  filler: Digit,
+  repeats: Repeats,
+  last: Digit,
+) {
+  size = hundredths.abs()
+  rest = "{third_place}{"{filler}".repeat(repeats)}{last}"
+  half = "5{"0".repeat(repeats + 1)}"
+  rounded = if rest > half or (rest == half and size % 2 == 1) { size + 1 } else { size }
+  sign = if hundredths < 0 { "-" } else { "" }
+  text = each(
+    "{sign}{size / 100}.{(size % 100).zero_pad(2)}{rest}",
+    "{sign}0.{size.zero_pad(6)}{rest}e+04",
+    "{sign}{size}{rest}E-{rest.size + 2}",
+  )
+
+  expect parse_temperature(text) is some(found)
+    and found.units == if hundredths < 0 { -rounded } else { rounded }
 }
 
 test "columns go by name, and times may be in any zone" {
