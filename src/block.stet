@@ -1,4 +1,6 @@
 // A temperature block is a CSV file of one sensor's readings, from the earliest to the latest.
+part block_rules
+
 import csv
 import decimal
 import time
@@ -9,16 +11,63 @@ import ./summary { Sensor, Summary }
 pub data BadLine { line: Int, message: Text }
 
 // Summarizes a block a line at a time, so that its readings needn't fit in memory.
-pub unique type Reader { interval: Interval, rows: csv.LineReader, summary: Summary? = none }
+pub unique type Reader {
+  pub readonly interval: Interval,
+  rows: csv.LineReader,
+  summary: Summary? = none,
+  // The rows so far, which only the claims see.
+  pub readonly series: ProofOnly<List<Row>> = proof_only([]),
+}
+  claim summarizes(@summary, @series)
 
 pub fn Reader.new(interval: Interval) -> Reader {
+  claim result.interval == interval and result.series == []
+
   Reader { interval, rows: csv.named_line_reader(',') }
 }
 
-pub fn Reader.add_line(edit self, line: [u8]) { @handle(@rows.add_line(line)) }
+pub fn Reader.add_line(edit self, line: [u8]) {
+  claim @interval == old @interval
+
+  // The line goes to the CSV reader, once.
+  claim csv.LineReader.add_line.calls.size == 1 and csv.LineReader.add_line(_, line) called
+
+  // It's refused if it's malformed, is from another sensor or is out of order, and only then.
+  // Otherwise the row that it completes is counted, with its own time and temperature.
+  claim every csv.LineReader.add_line(rows, _) returned outcome {
+    succeeds == is_acceptable(outcome, rows, @interval, old @summary)
+      and if succeeds {
+        @series == old @series + completed_by(outcome, rows, @interval)
+      }
+  }
+
+  // The summary has the sensor of that row, and of those before it.
+  claim every csv.LineReader.add_line(rows, _) returned outcome {
+    if succeeds and outcome is :row and not is_blank(rows) {
+      @summary is some(so_far) and text_in(rows, "sensor") == so_far.sensor
+    }
+  }
+
+  claim if old @summary is some(was) { @summary is some(now) and now.sensor == was.sensor }
+
+  @handle(@rows.add_line(line))
+}
 
 // Returns none if the block has no rows.
 pub fn Reader.finish(take self) -> Summary? {
+  // The result has the sensor of the rows so far.
+  claim if succeeds and @summary is some(so_far) {
+    result is some(found) and found.sensor == so_far.sensor
+  }
+
+  // It's exactly what one run over the block's rows gives.
+  claim if succeeds {
+    any csv.LineReader.end(rows) returned outcome {
+      is_acceptable(outcome, rows, @interval, @summary)
+        and summarizes(result, @series + completed_by(outcome, rows, @interval))
+    }
+  }
+
   @handle(@rows.end())
 
   // Without this, an empty file or a single line of anything would pass as a block.
@@ -57,6 +106,8 @@ fn Reader.add_row(edit self) {
     name = Sensor.of(sensor) else fail bad_row(@rows, "the sensor has no name")
     @summary = Summary(name, row)
   }
+
+  @series = proof_only(@series + [row])
 }
 
 table explain(refusal: summary.Refusal) -> Str {
@@ -84,6 +135,11 @@ fn parse_row(rows: csv.LineReader, interval: Interval) -> Row {
 
 // Rounds to the nearest hundredth of a degree.
 fn parse_temperature(text: Str) -> Temperature? {
+  // One that needs no rounding is kept exactly, unless it's out of range.
+  claim if Celsius.read(text) is some(written) {
+    if -273.15 <= written <= 5000 { result == written } else { result is none }
+  }
+
   exact = Celsius.read(text)
   Temperature.of(try (exact else round_to_hundredths(text)))
 }

@@ -56,6 +56,7 @@ fn Summary.check_next(self, sensor: Str, start: Moment) {
 pub fn Summary.add(edit self, sensor: Str, row: Row) {
   claim succeeds == (sensor == old @sensor and row.time > old @period.last)
   claim @sensor == old @sensor
+  claim if fails { identical(self, old self) }
   claim every series: List<Row> {
     if succeeds and (old self).is_summary_of(series) { @is_summary_of(series + [row]) }
   }

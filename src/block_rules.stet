@@ -1,0 +1,55 @@
+// What a row of a block means, for the claims. Of the code that it judges, this only calls
+// `parse_temperature`.
+part of block
+
+// The claims of Summary are about lists of rows, and a list holds at most 2^48.
+pub spec fn summarizes(summary: Summary?, series: [Row]) -> Bool {
+  found = summary else return series.size == 0
+  series.size > 1 << 48 or found.is_summary_of(series)
+}
+
+spec fn text_in(rows: csv.LineReader, column: Str) -> Str? {
+  text = try rows.get(column)
+  text.trim()
+}
+
+spec fn is_blank(rows: csv.LineReader) -> Bool {
+  text_in(rows, "sensor") == "" and text_in(rows, "time") == "" and text_in(rows, "celsius") == ""
+}
+
+// The row that these cells spell, or none if they're blank or malformed.
+spec fn row_in(rows: csv.LineReader, interval: Interval) -> Row? {
+  moment = try time.parse(try text_in(rows, "time"))
+  celsius = try text_in(rows, "celsius")
+  temperature = if celsius == "" { none } else { some(try parse_temperature(celsius)) }
+  Row { time: moment, temperature, interval }
+}
+
+spec fn rows_in(rows: csv.LineReader, interval: Interval) -> [Row] {
+  if row_in(rows, interval) is some(row) { [row] } else { [] }
+}
+
+// The row, if any, that a step of the CSV reader completed.
+spec fn completed_by(outcome: csv.LineResult, rows: csv.LineReader, interval: Interval) -> [Row] {
+  if outcome is :row { rows_in(rows, interval) } else { [] }
+}
+
+spec fn can_follow(rows: csv.LineReader, interval: Interval, summary: Summary?) -> Bool {
+  row = row_in(rows, interval) else return false
+  sensor = text_in(rows, "sensor") else return false
+  so_far = summary else return sensor != ""
+  sensor == so_far.sensor and row.time > so_far.period.last
+}
+
+spec fn is_acceptable(
+  outcome: csv.LineResult,
+  rows: csv.LineReader,
+  interval: Interval,
+  summary: Summary?,
+) -> Bool {
+  match outcome {
+    :row => is_blank(rows) or can_follow(rows, interval, summary)
+    :need_input => true
+    :invalid(_) => false
+  }
+}
