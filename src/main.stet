@@ -13,6 +13,13 @@ import ./wear
 // The only way that a file is written is as a whole new one, so none is overwritten or removed.
 claim never uses files except [files.read, io.save_new]
 
+// What's saved is the encoded result of a join that wasn't refused.
+claim before io.save_new(_, contents, _) {
+  last joining.join returned joined and any summary_file.encode(summary) returned encoded {
+    identical(summary, joined) and encoded == contents
+  }
+}
+
 // Counts a pipe's heating and cooling cycles, and keeps them in summaries that can be joined.
 type Command =
   | count(blocks: Files, Count)    // summarize CSV files with the columns sensor, time and celsius
@@ -43,6 +50,14 @@ Count is cli.Cli { out as "-o --out" }
 data Refused { message: Text }
 
 fn read_block(file: cli.File, interval: Interval) -> Summary? {
+  // A bad line is never skipped, and the block's summary is the reader's, at this interval.
+  claim before block.Reader.add_line(reader, _) { reader.interval == interval }
+  claim if succeeds {
+    block.Reader.add_line never failed
+      and last block.Reader.finish returned found
+      and identical(found, result)
+  }
+
   {
     var reader = block.Reader(interval)
     io.reader(file.path()).each_line(line => reader.add_line(line))
@@ -53,6 +68,13 @@ fn read_block(file: cli.File, interval: Interval) -> Summary? {
 }
 
 fn load(file: cli.File) -> Summary {
+  // The summary is what this file holds, so a damaged one can't be passed over.
+  claim if succeeds {
+    any io.read(path, _) returned contents {
+      path == file.path() and summary_file.decode(contents) == result
+    }
+  }
+
   contents = io.read(file.path())
   summary_file.decode(contents) catch problem {
     fail Refused { message: "{file.text()}: {problem.message}" }
@@ -62,6 +84,19 @@ fn load(file: cli.File) -> Summary {
 fn save(summary: Summary, file: cli.File) { io.save_new(file.path(), summary_file.encode(summary)) }
 
 fn count(files: Files, options: Count) {
+  // No block is left out of the join.
+  claim before joining.join(parts) {
+    every file in files {
+      any read_block(source, interval) returned found {
+        identical(source, file)
+          and interval == options.interval
+          and if found is some(summary) {
+            any part in parts { identical(part.summary, summary) }
+          }
+      }
+    }
+  }
+
   var parts = List<Part>()
   for file in files {
     if read_block(file, options.interval) is some(summary) {
@@ -74,6 +109,15 @@ fn count(files: Files, options: Count) {
 }
 
 fn join(files: Files, options: Join) {
+  // No summary is left out of the join.
+  claim before joining.join(parts) {
+    parts.size == files.size and every i in 0..files.size {
+      any load(file) returned summary {
+        identical(file, files[i]) and identical(summary, parts[i].summary)
+      }
+    }
+  }
+
   parts = files.map(file => Part { name: file.text(), summary: load(file) })
   save(joining.join(parts), options.out)
 }
