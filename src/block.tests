@@ -111,6 +111,16 @@ test "a file with no header isn't taken for an empty block" {
     == "1: expected a header with sensor, time and celsius"
 }
 
+test "a header that lacks a column is refused, even with no rows below it" {
+  expect problem_in(each("time,celsius", "sensor,celsius", "sensor,time"))
+    == "1: expected a header with sensor, time and celsius"
+}
+
+test "a header that names a column twice is refused" {
+  expect problem_in("sensor,time,celsius,celsius\np,2026-01-01T00:00:00Z,20,30")
+    == "1: two columns have the same name"
+}
+
 test "a bad row is refused with its line" {
   start = "{header}p,2026-01-01T00:01:00Z,20\n"
   expect problem_in("{start}q,2026-01-01T00:02:00Z,20")

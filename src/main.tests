@@ -119,6 +119,23 @@ test "a repeated month and another sensor are refused, and nothing is saved" wit
   })
 }
 
+test "a sensor's whole name is kept and compared, and can't add a line to a report" with scenarios {
+  with_tool(() => {
+    name = "Kessel 2 Süd {"x".repeat(5000)}"
+    write_file("a.csv", january.replace("HP-7", "{name}a"))
+    write_file("b.csv", february.replace("HP-7", "{name}b"))
+    expect run_command("count a.csv --interval 1h -o a.tch") == CommandResult {}
+    expect run_command("show a.tch").stdout.starts_with("Sensor    {name}a\nPeriod ")
+    expect run_command("count a.csv b.csv --interval 1h -o out").stderr
+      .contains("are from different sensors")
+
+    write_file("sly.csv", february.replace("HP-7", "\"HP-7\nGaps      0\""))
+    expect run_command("count sly.csv --interval 1h -o sly.tch") == CommandResult {}
+    expect run_command("show sly.tch").stdout
+      .starts_with("Sensor    HP-7\u{fffd}Gaps      0\nPeriod ")
+  })
+}
+
 test "wear weights each band, and shows the gaps" with scenarios {
   with_tool(() => {
     write_file("wear.csv", "up_to,wear\n10,0\n100,1e-6\n400,0.0001\n600,0.001\n")
@@ -145,6 +162,20 @@ test "wear weights each band, and shows the gaps" with scenarios {
     }
 
     expect run_command("wear jan.tch --table wear.csv").stdout.ends_with(" 0.000551\n")
+  })
+}
+
+test "a wear table from a spreadsheet means the same as a plain one" with scenarios {
+  with_tool(() => {
+    write_file("plain.csv", "up_to,wear\n100,1e-6\n600,0.001\n")
+    write_file(
+      "sheet.csv",
+      "\u{feff}wear,note, up_to \r\n 1E-06 ,\"small, warm\",100.00\r\n,,\r\n\"0.001\",, 600",
+    )
+
+    plain = run_command("wear jan.tch --table plain.csv").stdout
+    expect plain.ends_with(" 0.001001\n")
+    expect run_command("wear jan.tch --table sheet.csv") == printed(plain)
   })
 }
 

@@ -39,6 +39,9 @@ test problem_in {
   "up_to,wear\n10,1\n10,2" => "up_to must rise, but 10.00 follows 10.00"
   "up_to,wear\n10,-1"      => "wear: must be zero or more, on line 2"
   "up_to,wear\n10,NaN"     => "wear: must be zero or more, on line 2"
+  "up_to,wear\n10,inf"     => "wear: must be zero or more, on line 2"
+  "up_to,wear\n10.005,1"   => "up_to: must be a number with at most 2 decimal places, on line 2"
+  "up_to,wear\n10,1,5"     => "a row has a different number of cells than the header, on line 2"
   "up_to,wear\n10,"        => "wear: is empty, but must be a number, on line 2"
   "up_to,wear\n0,1"        => "up_to: must be more than zero, on line 2"
   "size,wear\n10,1"        => "up_to: there's no column with this name (no field matches 'size'), on line 1"
