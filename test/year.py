@@ -117,3 +117,13 @@ autumn = [time for time in times if time.month in (8, 9, 10, 11)]
 outages = [(times[0], spring[0]), (spring[-1], autumn[0]), (autumn[-1], times[-1])]
 assert f"Readings  {len(spring) + len(autumn)}\nGaps      3\n" in report
 assert all(f"{a.isoformat()}Z to {b.isoformat()}Z" in report for a, b in outages)
+
+# The same year, with every other row empty. Each read checks that the gaps are in order, which
+# has to stay quick with a quarter of a million of them.
+rows = [(time, level if at % 2 == 0 else None) for at, (time, level) in enumerate(readings)]
+write_block("flaky.csv", rows)
+run("count", "flaky.csv", "--interval", "2h", "-o", "flaky.tch")
+edges = [f"{time.isoformat()}Z" for time in times[:-1:2] + times[-1:]]
+heading = run("wear", "flaky.tch", "--table", "wear.csv").split("\n\n")[0].splitlines()
+assert heading[3] == f"Gaps      {len(edges) - 1}"
+assert [line.split()[:3] for line in heading[4:]] == [[a, "to", b] for a, b in zip(edges, edges[1:])]
