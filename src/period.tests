@@ -2,6 +2,8 @@ fn minute(n: Int) -> Moment { Moment.from_seconds(60 * n) }
 
 // Has a row at each of these minutes, which is a reading unless it's also listed in `empty`.
 fn period_of(minutes: [Int], interval: Interval, empty: [Int] = []) -> Period {
+  require minutes.size > 0, every i in 1..minutes.size { minutes[i - 1] < minutes[i] }
+
   periods = minutes.map(n => Period(Row {
     time: minute(n),
     temperature: if empty.has(n) { none } else { 20 },

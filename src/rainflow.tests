@@ -10,6 +10,8 @@ fn tally_of(degrees: [Int]) -> Tally {
 }
 
 fn tally_with(counts: [(Int, Int)], unpaired: [Int]) -> Tally {
+  require counts.all(((_, cycles)) => cycles > 0), textbook.count(unpaired).unpaired == unpaired
+
   var tally = Tally {}
   for (swing, cycles) in counts { tally.counts[Celsius(swing)] = cycles }
   for degree in unpaired { tally.unpaired.push(Celsius(degree)) }
