@@ -8,10 +8,13 @@ None.
    their rows.
 2. No swing is lost or made up: each degree that the pipe moved is in a cycle or is still unpaired.
 3. Overlapping periods and different sensors are never combined, even where the rows are empty.
-4. Every missed reading, and every gap of a part, lies within a gap of every later summary.
+4. Every missed reading, and every gap of a part, lies within a gap of every later summary. A
+   summary's gaps are in order, and don't overlap.
 5. A summary reads back as it was written, and a damaged one is refused.
 6. A saved summary is never overwritten or left half written.
 7. Every swing is weighted once, by its own band of the wear table.
+8. Every row of a block is counted with its own time and temperature, or else the block is refused.
+   Only a blank row is skipped.
 
 ## Other rules
 - A period runs from its first row to its last, empty or not.
@@ -25,10 +28,12 @@ None.
 - There's no default interval, since a guess could hide a gap.
 - There's no interpolation between the bands of a wear table. Unfinished swings only count as half
   cycles when weighing, so that a summary can still be joined.
-- Temperatures are rounded to a hundredth of a degree, with ties to even. Swings aren't binned or
-  filtered any further, so give noise a band with no wear.
+- Temperatures are rounded to a hundredth of a degree from all their digits as written, with ties to
+  even. Swings aren't binned or filtered any further, so give noise a band with no wear.
 - A temperature below -273.15 or above 5000 °C is refused, since it's a logger's error code.
-- Sensors' names must match exactly, apart from spaces around a CSV cell.
+- Sensors' names must match exactly, apart from spaces around a CSV cell. A report shows a control
+  character in a name as U+FFFD.
+- A block's columns may be in any order, and others are ignored. One that's named twice is refused.
 - Two periods overlap if they share even one instant. A period includes its gaps, so a late month
   can't be joined into a year that already spans it. Join the months again instead.
 - Summaries with different intervals can be joined. The earlier one's interval decides whether the
@@ -37,4 +42,6 @@ None.
 - Summaries from the first version still read, join and show. They hold no empty rows, so their
   periods run from reading to reading. That version refuses the summaries that this one writes.
 - Times are kept to the microsecond, and shown in UTC.
-- Wear is added up in floating point, and shown to ten significant digits.
+- Wear is added up in floating point, and shown to ten significant digits. A total that's too large
+  for a float is shown as `inf`.
+- A wear table's `up_to` may have at most two decimals.
