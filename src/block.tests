@@ -121,6 +121,16 @@ test "a header that names a column twice is refused" {
     == "1: two columns have the same name"
 }
 
+test "a header may have spaces after its commas, as its rows may" {
+  expect summarize("sensor, time, celsius\np, 2026-01-01T00:00:00Z, 20")
+    == summarize("{header}p,2026-01-01T00:00:00Z,20")
+}
+
+test "a space doesn't hide that a column is named twice" {
+  expect problem_in("sensor,time,celsius, celsius\np,2026-01-01T00:00:00Z,20,540")
+    == "1: two columns have the same name"
+}
+
 test "a bad row is refused with its line" {
   start = "{header}p,2026-01-01T00:01:00Z,20\n"
   expect problem_in("{start}q,2026-01-01T00:02:00Z,20")
