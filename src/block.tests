@@ -1,3 +1,5 @@
+import ./logs
+
 const header = "sensor,time,celsius\n"
 
 fn summarize(text: Str) -> Summary? {
@@ -129,6 +131,26 @@ test "a header may have spaces after its commas, as its rows may" {
 test "a space doesn't hide that a column is named twice" {
   expect problem_in("sensor,time,celsius, celsius\np,2026-01-01T00:00:00Z,20,540")
     == "1: two columns have the same name"
+}
+
+test "a header is accepted if it names each column once, however the names are written" (
+  spellings: [logs.Quoting; 3],
+  extra: (logs.Column, logs.Quoting)?,
+) {
+  needed: List<(logs.Column, logs.Quoting)> = [
+    (:sensor, spellings[0]),
+    (:time, spellings[1]),
+    (:celsius, spellings[2]),
+  ]
+  columns = if extra is some(added) { needed + [added] } else { needed }
+  line = logs.Line { time: Moment.epoch(), heat: :degrees(5) }
+  names = columns.map(((column, quoting)) => quoting.around(column.name)).join(",")
+  cells = columns.map(((column, quoting)) => logs.cell_text(line, column, quoting)).join(",")
+  if extra is some((column, _)) and column != :note {
+    expect problem_in("{names}\n{cells}") == "1: two columns have the same name"
+  } else {
+    expect summarize("{names}\n{cells}") == summarize("{header}pipe,1970-01-01T00:00:00Z,5")
+  }
 }
 
 test "a bad row is refused with its line" {

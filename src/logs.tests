@@ -80,25 +80,27 @@ pub data Layout {
   has_last_newline: Bool = true,
 }
 
-fn cell_text(line: Line, column: Column, quoting: Quoting) -> Text {
-  text = match column {
-    :sensor => line.sensor
-    :time => local_time_text(line.time, line.zone)
-    :celsius => heat_text(line.heat)
-    :note => return "\"valve 2\"\", open,\nthen shut\""
-  }
-
-  match quoting {
+pub fn Quoting.around(self, text: Str) -> Text {
+  match self {
     :bare => text
     :spaced => " {text} "
     :quoted => "\"{text}\""
   }
 }
 
+pub fn cell_text(line: Line, column: Column, quoting: Quoting) -> Text {
+  match column {
+    :sensor => quoting.around(line.sensor)
+    :time => quoting.around(local_time_text(line.time, line.zone))
+    :celsius => quoting.around(heat_text(line.heat))
+    :note => "\"valve 2\"\", open,\nthen shut\""
+  }
+}
+
 pub fn csv_of(lines: [Line], layout: Layout) -> Text {
   var columns = List<Column>()
   for column in layout.leading + [:sensor, :time, :celsius] { columns.push_unique(column) }
-  var rows: List<Text> = [columns.map(column => column.name).join(",")]
+  var rows: List<Text> = [columns.map(column => layout.quoting.around(column.name)).join(",")]
   for line in lines {
     if layout.has_blank_rows { rows.push(",".repeat(columns.size - 1)) }
     rows.push(columns.map(column => cell_text(line, column, layout.quoting)).join(","))
