@@ -33,7 +33,9 @@ None.
 - A temperature below -273.15 or above 5000 °C is refused, since it's a logger's error code.
 - Sensors' names must match exactly, apart from spaces around a CSV cell. A report shows a control
   character in a name as U+FFFD.
-- A block's columns may be in any order, and others are ignored. One that's named twice is refused.
+- A block's columns may be in any order, and others are ignored. Spaces around a column's name don't
+  count, and a header that names `sensor`, `time` or `celsius` twice is refused. So is one that
+  repeats any other name exactly.
 - Two periods overlap if they share even one instant. A period includes its gaps, so a late month
   can't be joined into a year that already spans it. Join the months again instead.
 - Summaries with different intervals can be joined. The earlier one's interval decides whether the

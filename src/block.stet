@@ -69,13 +69,20 @@ pub fn Reader.finish(take self) -> Summary? {
   }
 
   @handle(@rows.end())
-
-  // Without this, an empty file or a single line of anything would pass as a block.
-  if not ["sensor", "time", "celsius"].all(column => @rows.names.has(column)) {
-    fail BadLine { line: 1, message: "expected a header with sensor, time and celsius" }
-  }
-
+  check_header(@rows.names)
   @summary
+}
+
+// Without this, an empty file or a single line of anything would pass as a block.
+fn check_header(names: [Text]) {
+  for column in ["sensor", "time", "celsius"] {
+    match names.count(name => name.trim() == column) {
+      0 => fail BadLine { line: 1, message: "expected a header with sensor, time and celsius" }
+      1 => {}
+      // The CSV reader only finds those that have the same spaces around them.
+      else => fail BadLine { line: 1, message: "two columns have the same name" }
+    }
+  }
 }
 
 fn Reader.handle(edit self, outcome: csv.LineResult) {
@@ -118,8 +125,9 @@ table explain(refusal: summary.Refusal) -> Str {
 fn bad_row(rows: csv.LineReader, message: Str) -> BadLine { BadLine { line: rows.line, message } }
 
 fn cell(rows: csv.LineReader, column: Str) -> Str {
-  text = rows.get(column) else fail bad_row(rows, "the header has no column named {column}")
-  text.trim()
+  at = rows.names.find_where(name => name.trim() == column)
+    else fail bad_row(rows, "the header has no column named {column}")
+  rows.row[at].trim()
 }
 
 // Loggers leave the temperature empty when the sensor didn't answer.

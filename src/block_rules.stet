@@ -9,7 +9,7 @@ pub spec fn summarizes(summary: Summary?, series: [Row]) -> Bool {
 }
 
 spec fn text_in(rows: csv.LineReader, column: Str) -> Str? {
-  text = try rows.get(column)
+  text = try rows.row.get(try rows.names.find_where(name => name.trim() == column))
   text.trim()
 }
 
