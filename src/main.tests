@@ -204,6 +204,15 @@ test "wear refuses a table that's too short or out of order" with scenarios {
   })
 }
 
+test "a wear table that isn't UTF-8 is refused, as such a block is" with scenarios {
+  with_tool(() => {
+    // This is how a spreadsheet on Windows saves a degree sign.
+    write_file("wear.csv", concat(["up_to,wear,note\n600,1,up to 600 ", [0xb0], "C\n"]))
+    expect run_command("wear jan.tch --table wear.csv")
+      == failure(1, "wear.csv: it isn't UTF-8 text")
+  })
+}
+
 test "a bad block is refused, and nothing is saved" with scenarios {
   with_tool(() => {
     write_file("hot.csv", january.replace("540", "9999"))
