@@ -213,6 +213,32 @@ test "a wear table that isn't UTF-8 is refused, as such a block is" with scenari
   })
 }
 
+test "whatever a readable file holds, it's either used or refused with exit code 1" (
+  stray: List<u8>,
+) with scenarios {
+  (name, command) = each(
+    ("jan.csv", "count jan.csv --interval 1h -o out"),
+    ("jan.tch", "join jan.tch feb.tch -o out"),
+    ("jan.tch", "show jan.tch"),
+    ("jan.tch", "wear jan.tch --table wear.csv"),
+    ("wear.csv", "wear jan.tch --table wear.csv"),
+  )
+
+  with_tool(() => {
+    write_file("wear.csv", "up_to,wear,note\n600,1,hot\n")
+    good = read_file_bytes(name) else panic("it was just saved")
+    at = Sim.below(good.size + 1)
+    write_file(name, concat([good[..at], stray, good[at..]]))
+    outcome = run_command(command)
+    if outcome.stderr.is_empty() {
+      expect outcome.exit_code == 0
+    } else {
+      expect outcome.exit_code == 1 and outcome.stderr.starts_with("cycles: {name}: ")
+      expect outcome.stdout == "" and read_file_bytes("out") is none
+    }
+  })
+}
+
 test "a bad block is refused, and nothing is saved" with scenarios {
   with_tool(() => {
     write_file("hot.csv", january.replace("540", "9999"))
