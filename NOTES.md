@@ -46,4 +46,5 @@ None.
 - Times are kept to the microsecond, and shown in UTC.
 - Wear is added up in floating point, and shown to ten significant digits. A total that's too large
   for a float is shown as `inf`.
+- Blocks and wear tables must be UTF-8, even in the columns that are ignored.
 - A wear table's `up_to` may have at most two decimals.

@@ -124,8 +124,8 @@ fn join(files: Files, options: Join) {
 
 fn print_wear(file: cli.File, options: Wear) {
   summary = load(file)
-  text = io.read_text(options.table.path())
-  usages = wear.Table.parse(text).weigh(summary.tally) catch problem {
+  contents = io.read(options.table.path())
+  usages = wear.Table.parse(contents).weigh(summary.tally) catch problem {
     reason = match problem {
       wear.BadTable(bad) => bad.message
       wear.OffTable(off) => "no row covers a swing of {off.swing} °C"

@@ -24,7 +24,8 @@ pub data Usage { band: Band, cycles: Int, unfinished: Int }
 
 data Swings { size: Celsius, count: Int }
 
-pub fn Table.parse(text: Str) -> Table {
+pub fn Table.parse(file: [u8]) -> Table {
+  text = file.utf8() else fail BadTable { message: "it isn't UTF-8 text" }
   bands = csv.decode<Band>(text, ',', csv.RecordOptions { trim_cells: true }) catch e {
     fail BadTable { message: "{e}" }
   }
