@@ -193,6 +193,22 @@ test "wear is shown to ten significant digits" with scenarios {
   })
 }
 
+test "a wear that's too large to add up is refused" with scenarios {
+  with_tool(() => {
+    write_file("wear.csv", "up_to,wear\n600,1e308\n")
+    expect run_command("wear jan.tch --table wear.csv")
+      == failure(1, "wear.csv: wear: must be at most 1e280, on line 2")
+  })
+}
+
+test "a wear of -0 is shown as 0" with scenarios {
+  with_tool(() => {
+    write_file("wear.csv", "up_to,wear\n600,-0\n")
+    expect run_command("wear jan.tch --table wear.csv").stdout
+      .contains("  600.00       1           2     0\n")
+  })
+}
+
 test "wear refuses a table that's too short or out of order" with scenarios {
   with_tool(() => {
     write_file("short.csv", "up_to,wear\n500,1\n")
