@@ -209,6 +209,32 @@ test "a wear of -0 is shown as 0" with scenarios {
   })
 }
 
+type Digit = Int where 0 <= it <= 9
+type FloatExponent = Int where -324 <= it <= 308
+
+test "whatever number a table has, each wear that's shown is finite and has no sign" (
+  digit: Digit,
+  exponent: FloatExponent,
+) with scenarios {
+  sign = each("", "-")
+  weight = "{sign}{digit}e{exponent}"
+  with_tool(() => {
+    write_file("wear.csv", "up_to,wear\n10,{weight}\n600,{weight}\n")
+    outcome = run_command("wear jan.tch --table wear.csv")
+    if sign == "" and exponent < 280 { expect outcome.exit_code == 0 }
+    if outcome.exit_code != 0 { return }
+
+    // Each line of the bands and the totals ends with a wear.
+    (_, some(figures)) = outcome.stdout.cut_text("Wear\n") else panic("the bands have a heading")
+    for line in figures.lines().filter(line => not line.is_empty()) {
+      expect line.words().last() is some(shown)
+        and shown.to_float() is some(amount)
+        and amount.is_finite()
+        and not shown.starts_with("-")
+    }
+  })
+}
+
 test "wear refuses a table that's too short or out of order" with scenarios {
   with_tool(() => {
     write_file("short.csv", "up_to,wear\n500,1\n")

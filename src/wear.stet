@@ -141,7 +141,15 @@ pub fn Table.weigh(self, tally: Tally) -> List<Usage> {
   })
 }
 
-pub fn Usage.cycle_wear(self) -> F64 { F64(@cycles) * @band.wear }
+pub fn Usage.cycle_wear(self) -> F64 {
+  claim result.is_finite()
+
+  F64(@cycles) * @band.wear
+}
 
 // An unfinished swing is half a cycle.
-pub fn Usage.unfinished_wear(self) -> F64 { F64(@unfinished) / 2.0 * @band.wear }
+pub fn Usage.unfinished_wear(self) -> F64 {
+  claim result.is_finite()
+
+  F64(@unfinished) / 2.0 * @band.wear
+}
