@@ -44,7 +44,8 @@ None.
 - Summaries from the first version still read, join and show. They hold no empty rows, so their
   periods run from reading to reading. That version refuses the summaries that this one writes.
 - Times are kept to the microsecond, and shown in UTC.
-- Wear is added up in floating point, and shown to ten significant digits. A total that's too large
-  for a float is shown as `inf`.
+- Wear is added up in floating point, and shown to ten significant digits. A table with a wear
+  above 1e280 is refused, so that no total can overflow. A wear below about 1e-308 loses digits, or
+  counts as 0.
 - Blocks and wear tables must be UTF-8, even in the columns that are ignored.
 - A wear table's `up_to` may have at most two decimals.

@@ -41,8 +41,8 @@ pub fn contents(summary: Summary) -> Text {
   "{heading(summary)}\n{unicode.format_table(rows, [:right, :right])}\nUnpaired °C  {unpaired}\n"
 }
 
-// Ten significant digits leave out the rounding of floats.
-fn wear_text(amount: F64) -> Text { printf.format_double(amount, 'g', 10) }
+// Ten significant digits leave out the rounding of floats. Adding 0 turns a table's -0 into 0.
+fn wear_text(amount: F64) -> Text { printf.format_double(amount + 0.0, 'g', 10) }
 
 pub fn wear_by_band(summary: Summary, usages: [Usage]) -> Text {
   var bands: List<List<Text>> = [["Up to °C", "Cycles", "Unfinished", "Wear"]]

@@ -2,7 +2,11 @@
 import csv
 import ./rainflow { Celsius, Tally, Temperature }
 
-type Weight = F64 where it.is_finite() and it >= 0.0, "must be zero or more"
+type NonNegative = F64 where it.is_finite() and it >= 0.0, "must be zero or more"
+
+// A summary has fewer than 1e19 swings, so their total wear is far below the largest float.
+type Weight = NonNegative where it <= 1e280, "must be at most 1e280"
+
 type Limit = Celsius where it > 0, "must be more than zero"
 
 // The swings above the previous band's limit and up to this one's, and the wear of one such cycle.
@@ -142,14 +146,14 @@ pub fn Table.weigh(self, tally: Tally) -> List<Usage> {
 }
 
 pub fn Usage.cycle_wear(self) -> F64 {
-  claim result.is_finite()
+  tested claim result.is_finite()
 
   F64(@cycles) * @band.wear
 }
 
 // An unfinished swing is half a cycle.
 pub fn Usage.unfinished_wear(self) -> F64 {
-  claim result.is_finite()
+  tested claim result.is_finite()
 
   F64(@unfinished) / 2.0 * @band.wear
 }
