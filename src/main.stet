@@ -58,9 +58,19 @@ fn read_block(file: cli.File, interval: Interval) -> Summary? {
       and identical(found, result)
   }
 
+  // This file is read to its end, so a read that fails can't leave part of a block.
+  claim before io.reader(path) { path == file.path() }
+  claim if succeeds { io.Reader.each_line returned _ }
+
   {
     var reader = block.Reader(interval)
-    io.reader(file.path()).each_line(line => reader.add_line(line))
+    io.reader(file.path()).each_line(line => {
+      // No line is passed over.
+      claim block.Reader.add_line(_, line) called
+
+      reader.add_line(line)
+    })
+
     reader.finish()
   } catch block.BadLine(bad) {
     fail Refused { message: "{file.text()}: line {bad.line}: {bad.message}" }
@@ -97,6 +107,11 @@ fn count(files: Files, options: Count) {
     }
   }
 
+  // If it succeeds, there's a summary where it was asked for.
+  claim if succeeds {
+    any io.save_new(path, _, _) returned _ { path == options.out.path() }
+  }
+
   var parts = List<Part>()
   for file in files {
     if read_block(file, options.interval) is some(summary) {
@@ -116,6 +131,11 @@ fn join(files: Files, options: Join) {
         identical(file, files[i]) and identical(summary, parts[i].summary)
       }
     }
+  }
+
+  // If it succeeds, there's a summary where it was asked for.
+  claim if succeeds {
+    any io.save_new(path, _, _) returned _ { path == options.out.path() }
   }
 
   parts = files.map(file => Part { name: file.text(), summary: load(file) })
