@@ -63,9 +63,13 @@ pub fn Reader.finish(take self) -> Summary? {
   // It's exactly what one run over the block's rows gives.
   claim if succeeds {
     any csv.LineReader.end(rows) returned outcome {
-      is_acceptable(outcome, rows, @interval, @summary)
-        and summarizes(result, @series + completed_by(outcome, rows, @interval))
+      summarizes(result, @series + completed_by(outcome, rows, @interval))
     }
+  }
+
+  // It's refused if its last row or its header is bad, and only then.
+  claim any csv.LineReader.end(rows) returned outcome {
+    succeeds == (is_acceptable(outcome, rows, @interval, @summary) and is_header(rows.names))
   }
 
   @handle(@rows.end())
@@ -95,10 +99,10 @@ fn Reader.handle(edit self, outcome: csv.LineResult) {
 
 fn Reader.add_row(edit self) {
   // A row that has a time is never dropped, and if it has no temperature it's in a gap.
-  claim if succeeds and time.parse(cell(@rows, "time")) is some(moment) {
+  claim if succeeds and text_in(@rows, "time") is some(text) and time.parse(text) is some(moment) {
     @summary is some(so_far)
       and so_far.period.last == moment
-      and if cell(@rows, "celsius").is_empty() { so_far.period.has_gap_over(moment, moment) }
+      and if text_in(@rows, "celsius") == "" { so_far.period.has_gap_over(moment, moment) }
   }
 
   sensor = cell(@rows, "sensor")
@@ -146,6 +150,11 @@ fn parse_temperature(text: Str) -> Temperature? {
   // One that needs no rounding is kept exactly, unless it's out of range.
   claim if Celsius.read(text) is some(written) {
     if -273.15 <= written <= 5000 { result == written } else { result is none }
+  }
+
+  // Nothing but a number is taken for a temperature, so a logger's "-" or "ERR" can't become 0.
+  claim if result is not none {
+    Celsius.read(text) is not none or decimal.split(text) is not none
   }
 
   exact = Celsius.read(text)

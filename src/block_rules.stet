@@ -13,6 +13,12 @@ spec fn text_in(rows: csv.LineReader, column: Str) -> Str? {
   text.trim()
 }
 
+spec fn is_header(names: [Text]) -> Bool {
+  names.count(name => name.trim() == "sensor") == 1
+    and names.count(name => name.trim() == "time") == 1
+    and names.count(name => name.trim() == "celsius") == 1
+}
+
 spec fn is_blank(rows: csv.LineReader) -> Bool {
   text_in(rows, "sensor") == "" and text_in(rows, "time") == "" and text_in(rows, "celsius") == ""
 }
