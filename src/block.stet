@@ -79,6 +79,8 @@ pub fn Reader.finish(take self) -> Summary? {
 
 // Without this, an empty file or a single line of anything would pass as a block.
 fn check_header(names: [Text]) {
+  claim succeeds == is_header(names)
+
   for column in ["sensor", "time", "celsius"] {
     match names.count(name => name.trim() == column) {
       0 => fail BadLine { line: 1, message: "expected a header with sensor, time and celsius" }

@@ -14,6 +14,8 @@ spec fn text_in(rows: csv.LineReader, column: Str) -> Str? {
 }
 
 spec fn is_header(names: [Text]) -> Bool {
+  opaque
+
   names.count(name => name.trim() == "sensor") == 1
     and names.count(name => name.trim() == "time") == 1
     and names.count(name => name.trim() == "celsius") == 1
