@@ -77,7 +77,6 @@ pub data Layout {
   has_byte_order_mark: Bool = false,
   has_carriage_returns: Bool = false,
   has_blank_rows: Bool = false,
-  has_last_newline: Bool = true,
 }
 
 pub fn Quoting.around(self, text: Str) -> Text {
@@ -106,9 +105,9 @@ pub fn csv_of(lines: [Line], layout: Layout) -> Text {
     rows.push(columns.map(column => cell_text(line, column, layout.quoting)).join(","))
   }
 
-  if layout.has_last_newline { rows.push("") }
   mark = if layout.has_byte_order_mark { "\u{feff}" } else { "" }
-  "{mark}{rows.join(if layout.has_carriage_returns { "\r\n" } else { "\n" })}"
+  ending = if layout.has_carriage_returns { "\r\n" } else { "\n" }
+  "{mark}{rows.join(ending)}{ending}"
 }
 
 pub fn Line.is_reading(self) -> Bool { @heat is not none }

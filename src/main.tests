@@ -14,6 +14,7 @@ const january = """
   HP-7,2026-01-31T21:00:00Z,510.5
   HP-7,2026-01-31T22:00:00Z,530
   HP-7,2026-01-31T23:00:00Z,300
+
   """
 
 const february = """
@@ -22,6 +23,7 @@ const february = """
   HP-7,2026-02-01T01:00:00Z,
   HP-7,2026-02-01T03:00:00Z,545
   HP-7,2026-02-01T04:00:00Z,200
+
   """
 
 // Runs a test's commands on a machine that has both months' blocks and summaries.
@@ -63,7 +65,7 @@ test "show prints what count found" with scenarios {
 
 test "joined months have the cycle that spans them, and the same bytes as one run" with scenarios {
   with_tool(() => {
-    write_file("both.csv", january + february.trim_prefix("sensor,time,celsius"))
+    write_file("both.csv", january + february.trim_prefix("sensor,time,celsius\n"))
     expect run_command("count both.csv --interval 1h -o run.tch") == CommandResult {}
     expect run_command("count feb.csv jan.csv --interval 1h -o blocks.tch") == CommandResult {}
     expect run_command("join {each("jan.tch feb.tch", "feb.tch jan.tch")} -o year.tch")
@@ -89,8 +91,8 @@ test "joined months have the cycle that spans them, and the same bytes as one ru
 
 test "a missing month is a gap in every later summary, and can't be slipped in" with scenarios {
   with_tool(() => {
-    write_file("mar.csv", "sensor,time,celsius\nHP-7,2026-03-01T00:00:00Z,20")
-    write_file("next.csv", "sensor,time,celsius\nHP-7,2026-03-01T01:00:00Z,20")
+    write_file("mar.csv", "sensor,time,celsius\nHP-7,2026-03-01T00:00:00Z,20\n")
+    write_file("next.csv", "sensor,time,celsius\nHP-7,2026-03-01T01:00:00Z,20\n")
     expect run_command("count jan.csv mar.csv --interval 1h -o q1.tch") == CommandResult {}
     expect run_command("count next.csv --interval 1h -o next.tch") == CommandResult {}
     expect run_command("join q1.tch next.tch -o year.tch") == CommandResult {}
@@ -307,6 +309,7 @@ const outage: [(Str, [u8])] = [
       HP-7,2026-01-02T00:00:00Z,540
       HP-7,2026-01-02T01:00:00Z,
       HP-7,2026-01-31T23:00:00Z,
+
       """,
   ),
   ("feb.csv", "sensor,time,celsius\nHP-7,2026-02-01T00:00:00Z,\nHP-7,2026-02-28T23:00:00Z,\n"),
@@ -320,6 +323,7 @@ const outage: [(Str, [u8])] = [
       HP-7,2026-03-01T02:10:00Z,
       HP-7,2026-03-01T02:20:00Z,200
       ,,
+
       """,
   ),
   ("early.csv", "sensor,time,celsius\nHP-7,2026-01-01T21:00:00Z,\n"),
