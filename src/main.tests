@@ -299,6 +299,65 @@ test "a bad block is refused, and nothing is saved" with scenarios {
   })
 }
 
+fn cut_short(name: Str, line: Int) -> CommandResult {
+  failure(
+    1,
+    "{name}: line {line}: it has no line ending, so the file may be cut short."
+      + " If the file is whole, adding one will do",
+  )
+}
+
+// January was copied while it was being written, so this lacks its last temperature, 540.
+const unfinished_january = """
+  sensor,time,celsius
+  HP-7,2026-01-31T21:00:00Z,20
+  HP-7,2026-01-31T22:00:00Z,540
+  HP-7,2026-01-31T23:00:00Z,
+  """
+
+const noted_february = "sensor,time,celsius,note\r\n"
+  + "HP-7,2026-02-01T00:00:00Z,540,\"steady, full load\"\r\n"
+  + "HP-7,2026-02-01T01:00:00Z,\"300\",\"6\"\" valve shut\"\r\n"
+
+test "a block that's cut in its last temperature is refused, even beside a good one"
+    with scenarios {
+  scenarios.run(main, autostart: false, files: [("feb.csv", noted_february)], () => {
+    write_file("cut.csv", unfinished_january + each("", "54", "540", "540\r"))
+    blocks = each("cut.csv", "cut.csv feb.csv", "feb.csv cut.csv")
+    expect run_command("count {blocks} --interval 1h -o out") == cut_short("cut.csv", 4)
+    expect read_file_bytes("out") is none
+  })
+}
+
+test "that block is counted once it's whole, and so are quoted cells on one line" with scenarios {
+  scenarios.run(main, autostart: false, files: [("feb.csv", noted_february)], () => {
+    write_file("jan.csv", "{unfinished_january}540\n")
+    write_file(
+      "wear.csv",
+      "up_to,wear,note\n10,0,\"noise, no wear\"\n100,1e-6,\n300,0.0001,\n600,0.001,cold start",
+    )
+
+    expect run_command("count jan.csv feb.csv --interval 1h -o both.tch") == CommandResult {}
+    expect run_command("wear both.tch --table wear.csv") == printed("""
+      Sensor    HP-7
+      Period    2026-01-31T21:00:00Z to 2026-02-01T01:00:00Z
+      Readings  5
+      Gaps      0
+
+      Up to °C  Cycles  Unfinished    Wear
+         10.00       0           0       0
+        100.00       0           0       0
+        300.00       0           1   5e-05
+        600.00       0           1  0.0005
+
+      Wear from cycles             0
+      Wear from unfinished swings  0.00055
+      Total wear                   0.00055
+
+      """)
+  })
+}
+
 // The sensor dies on 2 January and is back on 1 March, and the logger writes rows all the while.
 const outage: [(Str, [u8])] = [
   (
