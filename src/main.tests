@@ -536,6 +536,42 @@ test "every summary shows the period, gaps and cycles of its rows" (
   })
 }
 
+// Counts the start of a good block, as if the rest hadn't been written yet.
+fn expect_refusal_unless_at_line_end(start: [u8]) {
+  if start.ends_with("\n") { return }
+  write_file("cut.csv", start)
+  expect run_command("count cut.csv --interval 1h -o out")
+    == cut_short("cut.csv", start.count(byte => byte == '\n') + 1)
+  expect read_file_bytes("out") is none
+}
+
+test "any block that's cut inside a line is refused, with that line" (
+  first: logs.Step,
+  later: List<logs.Step>,
+  layout: logs.Layout,
+) with scenarios {
+  whole = logs.csv_of(logs.blocks_of([first] + later).flat_map(lines => lines), layout)
+  scenarios.run(main, autostart: false, () => {
+    expect_refusal_unless_at_line_end(whole.bytes[..1 + Sim.below(whole.size)])
+  })
+}
+
+test "a cut is found at every byte of every kind of line" with scenarios {
+  whole = [
+    "\u{feff}sensor,time,celsius,note",
+    "Süd,2026-01-01T00:00:00Z,540,\"6\"\" valve, 20 °C\"",
+    "",
+    ",,,",
+    "Süd,2026-01-01T01:00:00Z,,",
+    "",
+  ].join(each("\n", "\r\n"))
+  scenarios.run(main, autostart: false, () => {
+    for size in 1..=whole.size { expect_refusal_unless_at_line_end(whole.bytes[..size]) }
+    write_file("whole.csv", whole)
+    expect run_command("count whole.csv --interval 1h -o out") == CommandResult {}
+  })
+}
+
 test "summaries with different intervals can be joined in any grouping and order" (
   first: logs.Step,
   later: List<logs.Step>,
