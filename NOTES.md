@@ -1,18 +1,14 @@
 # Notes
 
 ## Open questions
-1. **Should a block whose last line has no line ending be refused?** It's accepted, as CSV allows.
-   So if a file is copied while it's being written, and `540` is cut to `54`, the summary gets a
-   swing of 486 °C that never happened. Refusing would catch that, but also turn away whole files
-   that just end that way.
-2. **Should a block's quoted cells be kept to one line?** A note may span lines. So two stray quotes
+1. **Should a block's quoted cells be kept to one line?** A note may span lines. So two stray quotes
    in an ignored column, such as ditto marks, turn the rows from the first to the second into one
    row, and the later readings among them are lost. That only shows as a gap if it's longer than the
    interval. Refusing would catch it, but also turn away real notes of several lines.
-3. **Which interval should decide whether there's a gap between two summaries?** The earlier one's
+2. **Which interval should decide whether there's a gap between two summaries?** The earlier one's
    does. After a month counted with `24h`, a wait of 23 hours for one counted with `1m` is no gap,
    and no report says which intervals were used. The shorter of the two would show more gaps.
-4. **Does any logger write leap seconds?** 23:59:60 is read as the next day's 00:00:00, so a block
+3. **Does any logger write leap seconds?** 23:59:60 is read as the next day's 00:00:00, so a block
    that has both is refused as out of order. The alternative is to read it as 23:59:59.999999.
 
 ## Rules that must always hold
@@ -27,6 +23,7 @@
 7. Every swing is weighted once, by its own band of the wear table.
 8. Every row of a block is counted with its own time and temperature, or else the block is refused.
    Only a blank row is skipped.
+9. A block that's cut anywhere but at a line's end is refused.
 
 ## Other rules
 - A period runs from its first row to its last, empty or not.

@@ -49,6 +49,49 @@ Count is cli.Cli { out as "-o --out" }
 // Input that was read, but can't be used.
 data Refused { message: Text }
 
+// Buffers the next line, and returns its size with its ending, or none if no line ending is left.
+// Unlike `each_line`, this leaves an unfinished line in the buffer, where it can be seen.
+fn buffer_line(edit input: io.Reader) -> Int? {
+  claim input.position() == (old input).position()
+  claim input.name == old input.name and input.end == old input.end
+  claim if succeeds {
+    if result is some(size) {
+      0 < size <= input.buffered().size
+        and input.buffered()[size - 1] == '\n'
+        and input.buffered()[..size].count(byte => byte == '\n') == 1
+    }
+  }
+
+  claim every contents: List<u8> {
+    if succeeds
+        and io.holds(input.name, contents)
+        and input.end == system.no_limit
+        and input.position() <= contents.size {
+      input.buffered().is_prefix_of(contents[input.position()..])
+        and (result is not none or input.position() + input.buffered().size == contents.size)
+    }
+  }
+
+  var searched = 0
+  while input.fill(searched + 1) > searched {
+    invariant searched <= input.buffered().size and not input.buffered()[..searched].has('\n')
+
+    if input.buffered()[searched..].find('\n') is some(at) { return searched + at + 1 }
+    searched = input.buffered().size
+  }
+
+  none
+}
+
+// A line without its ending, or the byte-order mark that may start a file.
+fn content_of(line: [u8], is_first: Bool) -> [u8] {
+  content = line.strip_suffix("\r\n") else line[..line.size - 1]
+  if is_first { content.strip_prefix("\u{feff}") else content } else { content }
+}
+
+const no_line_ending = "it has no line ending, so the file may be cut short."
+  + " If the file is whole, adding one will do"
+
 fn read_block(file: cli.File, interval: Interval) -> Summary? {
   // A bad line is never skipped, and the block's summary is the reader's, at this interval.
   claim before block.Reader.add_line(reader, _) { reader.interval == interval }
@@ -60,16 +103,45 @@ fn read_block(file: cli.File, interval: Interval) -> Summary? {
 
   // This file is read to its end, so a read that fails can't leave part of a block.
   claim before io.reader(path) { path == file.path() }
-  claim if succeeds { io.Reader.each_line returned _ }
+  claim if succeeds { buffer_line never failed and last buffer_line returned none }
+
+  // No line is passed over.
+  claim before block.Reader.add_line(_, line) {
+    last buffer_line(input) returned some(size)
+      and line == content_of(input.buffered()[..size], input.position() == 0)
+  }
+
+  // A file is only counted if it ends at a line's end, and the reader got as many lines as it has.
+  claim never uses files except [files.read]
+  claim every contents: List<u8> {
+    if succeeds and io.holds(file.path().display(), contents) {
+      (contents.is_empty() or contents[contents.size - 1] == '\n')
+        and block.Reader.add_line.calls.size == contents.count(byte => byte == '\n')
+    }
+  }
 
   {
-    var reader = block.Reader(interval)
-    io.reader(file.path()).each_line(line => {
-      // No line is passed over.
-      claim block.Reader.add_line(_, line) called
+    var input = io.reader(file.path()), reader = block.Reader(interval), number = 1
+    while buffer_line(edit input) is some(size) {
+      invariant input.name == file.path().display() and input.end == system.no_limit
+      invariant every contents: List<u8> {
+        if io.holds(file.path().display(), contents) {
+          input.position() <= contents.size
+            and (input.position() == 0 or contents[input.position() - 1] == '\n')
+            and number - 1 == contents[..input.position()].count(byte => byte == '\n')
+        }
+      }
 
-      reader.add_line(line)
-    })
+      invariant block.Reader.add_line.calls.size == number - 1
+
+      reader.add_line(content_of(input.buffered()[..size], input.position() == 0))
+      input.skip(size)
+      number += 1
+    }
+
+    if not input.buffered().is_empty() {
+      fail block.BadLine { line: number, message: no_line_ending }
+    }
 
     reader.finish()
   } catch block.BadLine(bad) {
