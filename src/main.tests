@@ -358,6 +358,48 @@ test "that block is counted once it's whole, and so are quoted cells on one line
   })
 }
 
+fn open_quote(name: Str, line: Int) -> CommandResult {
+  failure(1, "{name}: line {line}: a quote isn't closed on the line where it opens")
+}
+
+test "a block with ditto marks is refused, even beside a good one" with scenarios {
+  with_tool(() => {
+    write_file(
+      "ditto.csv",
+      """
+        sensor,time,celsius,note
+        HP-7,2026-01-01T00:00:00Z,540,trip
+        HP-7,2026-01-01T00:10:00Z,500,"
+        HP-7,2026-01-01T00:20:00Z,200,"
+        HP-7,2026-01-01T00:30:00Z,540,
+
+        """,
+    )
+
+    blocks = each("ditto.csv", "feb.csv ditto.csv")
+    expect run_command("count {blocks} --interval 1h -o out") == open_quote("ditto.csv", 3)
+    expect read_file_bytes("out") is none
+  })
+}
+
+test "a block's header can't have a name of two lines" with scenarios {
+  with_tool(() => {
+    write_file("head.csv", "sensor,time,celsius,\"shift\nnote\"\nHP-7,2026-01-01T00:00:00Z,540,\n")
+    expect run_command("count head.csv --interval 1h -o out") == open_quote("head.csv", 1)
+  })
+}
+
+test "a wear table with ditto marks is refused" with scenarios {
+  with_tool(() => {
+    write_file(
+      "ditto.csv",
+      "up_to,wear,note\n10,0,from the maker\n100,1e-6,\"\n300,0.0001,\"\n600,0.001,cold start\n",
+    )
+
+    expect run_command("wear jan.tch --table ditto.csv") == open_quote("ditto.csv", 3)
+  })
+}
+
 // The sensor dies on 2 January and is back on 1 March, and the logger writes rows all the while.
 const outage: [(Str, [u8])] = [
   (
