@@ -32,6 +32,9 @@ pub fn Reader.add_line(edit self, line: [u8]) {
   // The line goes to the CSV reader, once.
   claim csv.LineReader.add_line.calls.size == 1 and csv.LineReader.add_line(_, line) called
 
+  // No row runs on into the next line, so none can swallow the rows below it.
+  claim if succeeds { not @rows.is_mid_row() }
+
   // It's refused if it's malformed, is from another sensor or is out of order, and only then.
   // Otherwise the row that it completes is counted, with its own time and temperature.
   claim every csv.LineReader.add_line(rows, _) returned outcome {

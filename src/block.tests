@@ -169,3 +169,14 @@ test "a bad row is refused with its line" {
   expect problem_in("sensor,time,kelvin\np,2026-01-01T00:02:00Z,20")
     == "2: the header has no column named celsius"
 }
+
+test "whatever its notes hold, a block is refused or has a reading for each line" {
+  for first in logs.odd_notes() {
+    for second in logs.odd_notes() {
+      text = "sensor,time,celsius,note\n"
+        + "p,2026-01-01T00:00:00Z,20,{first}\np,2026-01-01T00:01:00Z,30,{second}\n"
+      found = summarize(text) catch _ { continue }
+      expect found?.period.readings == 2
+    }
+  }
+}

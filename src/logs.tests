@@ -96,6 +96,12 @@ pub fn cell_text(line: Line, column: Column, quoting: Quoting) -> Text {
   }
 }
 
+// Every text of up to three quotes, commas and letters, whether or not it's a valid cell.
+pub fn odd_notes() -> Set<Text> {
+  marks = ["", "\"", ",", "a"]
+  Set.of(marks.flat_map(a => marks.flat_map(b => marks.map(c => "{a}{b}{c}"))))
+}
+
 pub fn csv_of(lines: [Line], layout: Layout) -> Text {
   var columns = List<Column>()
   for column in layout.leading + [:sensor, :time, :celsius] { columns.push_unique(column) }

@@ -614,6 +614,51 @@ test "a cut is found at every byte of every kind of line" with scenarios {
   })
 }
 
+table Note     | cell: Str          | is_left_open: Bool {
+  empty        | ""                 | false
+  plain        | "trip"             | false
+  empty_quoted | `""`               | false
+  with_comma   | `"steady, full"`   | false
+  with_inches  | `"6"" valve, 8"""` | false
+  ditto        | `"`                | true
+  unclosed     | `"valve 6""`       | true
+  two_lines    | "\"open,\nshut\""  | true
+}
+
+test "a file's notes change nothing, unless one is left open, which is refused with its line" (
+  notes: [Note; 4],
+  is_note_first: Bool,
+  has_blank_lines: Bool,
+  has_carriage_returns: Bool,
+) with scenarios {
+  (command, rows) = each(
+    ("count in.csv --interval 1h -o out", january.lines().first_items(4).map(row => "{row}")),
+    ("wear jan.tch --table in.csv", ["up_to,wear", "100,1e-6", "300,0.0001", "600,0.001"]),
+  )
+
+  ending = if has_carriage_returns { "\r\n" } else { "\n" }
+  var noted = "", first_open: Int? = none
+  for at, note in notes {
+    if has_blank_lines { noted.add(ending) }
+    if note.is_left_open and first_open is none { first_open = noted.count("\n") + 1 }
+    noted.add(if is_note_first { "{note.cell},{rows[at]}" } else { "{rows[at]},{note.cell}" })
+    noted.add(ending)
+  }
+
+  with_tool(() => {
+    write_file("in.csv", noted)
+    outcome = run_command(command)
+    if first_open is some(line) {
+      expect outcome == open_quote("in.csv", line) and read_file_bytes("out") is none
+    } else {
+      write_file("in.csv", "{rows.join("\n")}\n")
+      expect outcome.exit_code == 0
+      expect outcome == run_command(command.replace("-o out", "-o plain"))
+      expect read_file_bytes("out") == read_file_bytes("plain")
+    }
+  })
+}
+
 test "summaries with different intervals can be joined in any grouping and order" (
   first: logs.Step,
   later: List<logs.Step>,

@@ -1,3 +1,5 @@
+import ./logs
+
 const sample = "up_to,wear\n10,0\n100, 2.5e-7\n600,0.001\n"
 
 fn tally_of(temperatures: [Temperature]) -> Tally {
@@ -45,4 +47,13 @@ test problem_in {
   "up_to,wear\n10,"        => "wear: is empty, but must be a number, on line 2"
   "up_to,wear\n0,1"        => "up_to: must be more than zero, on line 2"
   "size,wear\n10,1"        => "up_to: there's no column with this name (no field matches 'size'), on line 1"
+}
+
+test "whatever its notes hold, a table is refused or has a band for each line" {
+  for first in logs.odd_notes() {
+    for second in logs.odd_notes() {
+      found = Table.parse("up_to,wear,note\n10,0,{first}\n100,1,{second}\n") catch _ { continue }
+      expect found.bands.size == 2
+    }
+  }
 }
