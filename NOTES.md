@@ -1,14 +1,10 @@
 # Notes
 
 ## Open questions
-1. **Should a block's quoted cells be kept to one line?** A note may span lines. So two stray quotes
-   in an ignored column, such as ditto marks, turn the rows from the first to the second into one
-   row, and the later readings among them are lost. That only shows as a gap if it's longer than the
-   interval. Refusing would catch it, but also turn away real notes of several lines.
-2. **Which interval should decide whether there's a gap between two summaries?** The earlier one's
+1. **Which interval should decide whether there's a gap between two summaries?** The earlier one's
    does. After a month counted with `24h`, a wait of 23 hours for one counted with `1m` is no gap,
    and no report says which intervals were used. The shorter of the two would show more gaps.
-3. **Does any logger write leap seconds?** 23:59:60 is read as the next day's 00:00:00, so a block
+2. **Does any logger write leap seconds?** 23:59:60 is read as the next day's 00:00:00, so a block
    that has both is refused as out of order. The alternative is to read it as 23:59:59.999999.
 
 ## Rules that must always hold
@@ -24,6 +20,8 @@
 8. Every row of a block is counted with its own time and temperature, or else the block is refused.
    Only a blank row is skipped.
 9. A block that's cut anywhere but at a line's end is refused.
+10. Each line below the header of a block or a wear table counts as a row of its own, or is blank,
+    or else the file is refused.
 
 ## Other rules
 - A period runs from its first row to its last, empty or not.

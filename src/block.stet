@@ -35,8 +35,8 @@ pub fn Reader.add_line(edit self, line: [u8]) {
   // No row runs on into the next line, so none can swallow the rows below it.
   claim if succeeds { not @rows.is_mid_row() }
 
-  // It's refused if it's malformed, is from another sensor or is out of order, and only then.
-  // Otherwise the row that it completes is counted, with its own time and temperature.
+  // It's refused if it leaves a quote open, is malformed, is from another sensor or is out of
+  // order, and only then. Otherwise its row is counted, with its own time and temperature.
   claim every csv.LineReader.add_line(rows, _) returned outcome {
     succeeds == is_acceptable(outcome, rows, @interval, old @summary)
       and if succeeds {
@@ -53,7 +53,16 @@ pub fn Reader.add_line(edit self, line: [u8]) {
 
   claim if old @summary is some(was) { @summary is some(now) and now.sensor == was.sensor }
 
-  @handle(@rows.add_line(line))
+  outcome = @rows.add_line(line)
+  if @rows.is_mid_row() {
+    fail bad_row(@rows, "a quote isn't closed on the line where it opens")
+  }
+
+  match outcome {
+    :row => @add_row()
+    :need_input => {}
+    :invalid(kind) => fail BadLine { line: @rows.error_line(), message: "{kind.message()}" }
+  }
 }
 
 // Returns none if the block has no rows.
@@ -64,18 +73,11 @@ pub fn Reader.finish(take self) -> Summary? {
   }
 
   // It's exactly what one run over the block's rows gives.
-  claim if succeeds {
-    any csv.LineReader.end(rows) returned outcome {
-      summarizes(result, @series + completed_by(outcome, rows, @interval))
-    }
-  }
+  claim if succeeds { summarizes(result, @series) }
 
-  // It's refused if its last row or its header is bad, and only then.
-  claim any csv.LineReader.end(rows) returned outcome {
-    succeeds == (is_acceptable(outcome, rows, @interval, @summary) and is_header(rows.names))
-  }
+  // It's refused if its header is bad, and only then.
+  claim succeeds == is_header(@rows.names)
 
-  @handle(@rows.end())
   check_header(@rows.names)
   @summary
 }
@@ -94,20 +96,17 @@ fn check_header(names: [Text]) {
   }
 }
 
-fn Reader.handle(edit self, outcome: csv.LineResult) {
-  match outcome {
-    :row => @add_row()
-    :need_input => {}
-    :invalid(kind) => fail BadLine { line: @rows.error_line(), message: "{kind.message()}" }
-  }
-}
-
 fn Reader.add_row(edit self) {
   // A row that has a time is never dropped, and if it has no temperature it's in a gap.
   claim if succeeds and text_in(@rows, "time") is some(text) and time.parse(text) is some(moment) {
     @summary is some(so_far)
       and so_far.period.last == moment
       and if text_in(@rows, "celsius") == "" { so_far.period.has_gap_over(moment, moment) }
+  }
+
+  // Only a blank row leaves the summary without the row's sensor.
+  claim if succeeds and not is_blank(@rows) {
+    @summary is some(so_far) and text_in(@rows, "sensor") == so_far.sensor
   }
 
   sensor = cell(@rows, "sensor")

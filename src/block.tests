@@ -68,9 +68,8 @@ test "a temperature is rounded from all of its digits" (
 }
 
 test "columns go by name, and times may be in any zone" {
-  expect summarize(
-    "celsius,note,time,sensor\n 20 ,\"a,\nb\",2026-01-01T01:00:00+01:00,\"pipe\"\n\n"
-  ) == summarize("{header}pipe,2026-01-01T00:00:00Z,20")
+  expect summarize("celsius,note,time,sensor\n 20 ,\"a, b\",2026-01-01T01:00:00+01:00,\"pipe\"\n\n")
+    == summarize("{header}pipe,2026-01-01T00:00:00Z,20")
 }
 
 test "an empty temperature leaves a gap" {

@@ -55,6 +55,7 @@ spec fn is_acceptable(
   interval: Interval,
   summary: Summary?,
 ) -> Bool {
+  if rows.is_mid_row() { return false }
   match outcome {
     :row => is_blank(rows) or can_follow(rows, interval, summary)
     :need_input => true

@@ -92,7 +92,7 @@ pub fn cell_text(line: Line, column: Column, quoting: Quoting) -> Text {
     :sensor => quoting.around(line.sensor)
     :time => quoting.around(local_time_text(line.time, line.zone))
     :celsius => quoting.around(heat_text(line.heat))
-    :note => "\"valve 2\"\", open,\nthen shut\""
+    :note => "\"valve 2\"\", open, then shut\""
   }
 }
 

@@ -131,7 +131,7 @@ test "a sensor's whole name is kept and compared, and can't add a line to a repo
     expect run_command("count a.csv b.csv --interval 1h -o out").stderr
       .contains("are from different sensors")
 
-    write_file("sly.csv", february.replace("HP-7", "\"HP-7\nGaps      0\""))
+    write_file("sly.csv", february.replace("HP-7", "\"HP-7\rGaps      0\""))
     expect run_command("count sly.csv --interval 1h -o sly.tch") == CommandResult {}
     expect run_command("show sly.tch").stdout
       .starts_with("Sensor    HP-7\u{fffd}Gaps      0\nPeriod ")
@@ -791,6 +791,19 @@ test "a summary from the first version has a reading at each edge" with scenario
     expect run_command("join a.tch dead.tch b.tch -o with.tch") == CommandResult {}
     expect run_command("join a.tch b.tch -o without.tch") == CommandResult {}
     expect read_file_bytes("with.tch") == read_file_bytes("without.tch")
+  })
+}
+
+// This was counted when a quoted cell could span lines.
+const two_line_sensor = "895443480d0a83997dcdb5cdde82a7667ae2e901d007605048502d370a47617073202020"
+  + "20202030879e22a54be54fc0903b9f1fa1f8bb601b00a493d6001e0040204648470601001e0040204648470610a19fc9"
+
+test "a saved sensor's name of two lines still reads, and can't add a line to a report"
+    with scenarios {
+  with_tool(() => {
+    write_file("sly.tch", codec.from_hex(two_line_sensor) else panic("that's hex"))
+    expect run_command("show sly.tch").stdout
+      .starts_with("Sensor    HP-7\u{fffd}Gaps      0\nPeriod ")
   })
 }
 

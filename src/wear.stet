@@ -1,5 +1,6 @@
 // Weights a tally with the planners' wear table, by Miner's rule: the wear of all cycles adds up.
 import csv
+import system
 import ./rainflow { Celsius, Tally, Temperature }
 
 type NonNegative = F64 where it.is_finite() and it >= 0.0, "must be zero or more"
@@ -28,8 +29,21 @@ pub data Usage { band: Band, cycles: Int, unfinished: Int }
 
 data Swings { size: Celsius, count: Int }
 
+// CSV lets a quoted cell span lines, so two stray quotes would swallow the bands between them.
+fn check_quotes(text: Str) {
+  var rows = csv.line_reader(',')
+  rows.max_row_bytes = system.no_limit
+  for line in text.lines() {
+    _ = rows.add_line(line)  // Any other fault is reported when the table is decoded.
+    if rows.is_mid_row() {
+      fail BadTable { message: "line {rows.line}: a quote isn't closed on the line where it opens" }
+    }
+  }
+}
+
 pub fn Table.parse(file: [u8]) -> Table {
   text = file.utf8() else fail BadTable { message: "it isn't UTF-8 text" }
+  check_quotes(text)
   bands = csv.decode<Band>(text, ',', csv.RecordOptions { trim_cells: true }) catch e {
     fail BadTable { message: "{e}" }
   }
