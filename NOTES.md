@@ -1,11 +1,7 @@
 # Notes
 
 ## Open questions
-1. **Which interval should decide whether there's a gap between two summaries?** The earlier one's
-   does. After a month counted with `24h`, a wait of 23 hours for one counted with `1m` is no gap,
-   and no report says which intervals were used. The shorter of the two would show more gaps.
-2. **Does any logger write leap seconds?** 23:59:60 is read as the next day's 00:00:00, so a block
-   that has both is refused as out of order. The alternative is to read it as 23:59:59.999999.
+None.
 
 ## Rules that must always hold
 1. Joining consecutive summaries gives exactly the counts, unpaired points and gaps of one run over
@@ -45,8 +41,6 @@
   repeats any other name exactly.
 - Two periods overlap if they share even one instant. A period includes its gaps, so a late month
   can't be joined into a year that already spans it. Join the months again instead.
-- Summaries with different intervals can be joined. The earlier one's interval decides whether the
-  later one's first reading is late.
 - A block with a header and no rows adds nothing, but `count` needs at least one row.
 - Summaries from the first version still read, join and show. They hold no empty rows, so their
   periods run from reading to reading. That version refuses the summaries that this one writes.

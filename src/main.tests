@@ -400,6 +400,19 @@ test "a wear table with ditto marks is refused" with scenarios {
   })
 }
 
+test "a leap second is the next day's midnight, so a block can't have both" with scenarios {
+  with_tool(() => {
+    leap = "sensor,time,celsius\nHP-7,2016-12-31T23:59:60Z,530\n"
+    write_file("both.csv", "{leap}HP-7,2017-01-01T00:00:00Z,531\n")
+    expect run_command("count both.csv --interval 1h -o leap.tch")
+      == failure(1, "both.csv: line 3: the time isn't after the reading before it")
+
+    write_file("leap.csv", leap)
+    expect run_command("count leap.csv --interval 1h -o leap.tch") == CommandResult {}
+    expect run_command("show leap.tch").stdout.contains("Period    2017-01-01T00:00:00Z to ")
+  })
+}
+
 // The sensor dies on 2 January and is back on 1 March, and the logger writes rows all the while.
 const outage: [(Str, [u8])] = [
   (
