@@ -27,5 +27,10 @@ expect_exit 2 count jan.csv --interval 1h -o jan.tch
 expect_text err 'exists'
 expect_exit 1 show jan.csv
 
+# A pipe whose writer stopped early is a cut block too. This one ends in 54.
+head -c 79 jan.csv | expect_exit 1 count /dev/stdin --interval 1h -o cut.tch
+expect_text err 'line 3: it has no line ending'
+test ! -e cut.tch
+
 expect_exit 0 --help
 expect_text out usage
