@@ -52,6 +52,7 @@ data Refused { message: Text }
 // Buffers the next line, and returns its size with its ending, or none if no line ending is left.
 // Unlike `each_line`, this leaves an unfinished line in the buffer, where it can be seen.
 fn buffer_line(edit input: io.Reader) -> Int? {
+  claim if succeeds { io.Reader.fill never failed }
   claim input.position() == (old input).position()
   claim input.name == old input.name and input.end == old input.end
   claim if succeeds {
