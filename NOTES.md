@@ -1,7 +1,10 @@
 # Notes
 
 ## Open questions
-None.
+- `Days left` starts from "the limit less that sum". Is that the total plus the likely wear before
+  or after it's taken to ten significant digits? `life` takes it after, since that's the figure that
+  was just found to be below the limit, so the days can't be negative. The two can differ by a day
+  at a boundary, and by more only if a day's wear is below the sum's tenth digit.
 
 ## Rules that must always hold
 1. Joining consecutive summaries gives exactly the counts, unpaired points and gaps of one run over
@@ -18,6 +21,9 @@ None.
 9. A block that's cut anywhere but at a line's end is refused.
 10. Each line below the header of a block or a wear table counts as a row of its own, or is blank,
     or else the file is refused.
+11. In `life`, the rows' added wear sums to the wear of the joined summaries, and is never negative.
+12. Giving `life` a later summary too never changes an earlier row.
+13. All time in gaps is in exactly one row of `life`, and never counts as watched.
 
 ## Other rules
 - A period runs from its first row to its last, empty or not.
@@ -51,3 +57,11 @@ None.
 - Blocks and wear tables must be UTF-8, even in the columns that are ignored. A block's row may
   have at most 1 MiB.
 - A wear table's `up_to` may have at most two decimals.
+- A row's `Added` keeps its precision however large the total is.
+- `life` refuses what `join` would, then what `wear` would of that join, with the same message and
+  exit code. Only then does it refuse a table whose wear falls, at the first row where it does.
+- `--before` is from 0 to 1e280, and `--limit` is above 0 and at most 1e280. `--last` is any whole
+  number from 1, however large.
+- `Days left` takes the total plus the likely wear to ten significant digits before it's compared
+  with the limit, and the days to ten before they're rounded down. So 36500.9 days show as 36500,
+  with a date. A date after the year 9999 has a year of five digits.
