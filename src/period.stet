@@ -166,3 +166,16 @@ pub fn Period.append(edit self, later: Period) {
   @interval = later.interval
   @ends_empty = later.ends_empty
 }
+
+// How much of the time between these two moments lies in gaps.
+pub fn Period.time_in_gaps(self, from: Moment, to: Moment) -> Duration {
+  require from <= to
+
+  var total = 0s
+  for gap in @gaps[@gaps.partition_point(gap => gap.to <= from)..] {
+    if gap.from >= to { break }
+    total += min(gap.to, to) - max(gap.from, from)
+  }
+
+  total
+}

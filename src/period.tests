@@ -66,3 +66,18 @@ test "gaps that meet at a reading stay two" {
   period.append(period_of([5, 6], 1m, empty: [5, 6]))
   expect period.gaps == [gap(0, 2), gap(2, 4), gap(4, 6)]
 }
+
+test "any stretch of time has just its own part of each gap" {
+  period = period_of([0, 1, 3, 6, 7, 8], 1m, empty: [8])
+  minutes_in_gaps = [1, 2, 3, 4, 5, 7]
+  for from in -1..=9 {
+    for to in from..=9 {
+      expect period.time_in_gaps(minute(from), minute(to))
+        == 1m * minutes_in_gaps.count(start => from <= start < to)
+    }
+  }
+}
+
+test "a lone empty row's gap takes no time" {
+  expect period_of([7], 1h, empty: [7]).time_in_gaps(minute(each(0, 7)), minute(each(7, 9))) == 0s
+}
