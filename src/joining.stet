@@ -33,7 +33,7 @@ spec fn end_to_end(blocks: [List<Row>]) -> [Row] {
 // The claims of Summary are about lists of rows, and a list holds at most 2^48.
 spec fn fits_in_list(blocks: [List<Row>]) -> Bool { end_to_end(blocks).size <= 1 << 48 }
 
-fn by_start(parts: [Part]) -> List<Part> { parts.sorted_by(part => part.summary.period.first) }
+pub fn by_start(parts: [Part]) -> List<Part> { parts.sorted_by(part => part.summary.period.first) }
 
 pub fn join(parts: [Part]) -> Summary {
   proved require parts.size > 0

@@ -4,6 +4,7 @@ import io
 import system
 import ./block
 import ./joining { Part }
+import ./life
 import ./period { Interval }
 import ./report
 import ./summary { Summary }
@@ -26,6 +27,8 @@ type Command =
   | join(summaries: Files, Join)   // join one sensor's summaries, given in any order
   | show(summary: cli.File)        // print a summary's gaps, counts and unpaired points
   | wear(summary: cli.File, Wear)  // weight a summary's cycles with a wear table
+  // print the wear of each summary in turn, and the life that's left
+  | life(summaries: Files, Life)
 
 type Files = List<cli.File> where it.size > 0
 
@@ -42,9 +45,15 @@ data Wear {
   table: cli.File,  // a CSV file with the columns up_to and wear
 }
 
+data Life {
+  table: cli.File,            // a CSV file with the columns up_to and wear
+  before: wear.Weight = 0.0,  // the wear from before these summaries
+}
+
 Command is cli.Cli
 Join is cli.Cli { out as "-o --out" }
 Count is cli.Cli { out as "-o --out" }
+Life is cli.Cli { before as "--before WEAR" }
 
 // Input that was read, but can't be used.
 data Refused { message: Text }
@@ -215,19 +224,40 @@ fn join(files: Files, options: Join) {
   save(joining.join(parts), options.out)
 }
 
-fn print_wear(file: cli.File, options: Wear) {
-  summary = load(file)
-  contents = io.read(options.table.path())
-  usages = wear.Table.parse(contents).weigh(summary.tally) catch problem {
+// Reads a wear table and uses it. If either is refused, the message names the table's file.
+fn with_table<T: Owned>(
+  file: cli.File,
+  use: fn(wear.Table) -> T fails wear.BadTable | wear.OffTable,
+) -> T {
+  contents = io.read(file.path())
+  use(wear.Table.parse(contents)) catch problem {
     reason = match problem {
       wear.BadTable(bad) => bad.message
       wear.OffTable(off) => "no row covers a swing of {off.swing} °C"
     }
 
-    fail Refused { message: "{options.table.text()}: {reason}" }
+    fail Refused { message: "{file.text()}: {reason}" }
   }
+}
 
+fn print_wear(file: cli.File, options: Wear) {
+  summary = load(file)
+  usages = with_table(options.table, weights => weights.weigh(summary.tally))
   io.write_stdout(report.wear_by_band(summary, usages))
+}
+
+fn print_life(files: Files, options: Life) {
+  parts = files.map(file => Part { name: file.text(), summary: load(file) })
+  var joined = joining.join(parts)
+  rows = with_table(options.table, weights => {
+    // The join is weighed first, and as it would be saved, so that a refusal names the same swing
+    // as `wear` does.
+    joined.sort_counts()
+    _ = weights.weigh(joined.tally)
+    life.rows(parts, joined.period, weights, options.before)
+  })
+
+  io.write_stdout(report.wear_over_time(joined, rows, options.before))
 }
 
 fn run(command: Command) {
@@ -236,6 +266,7 @@ fn run(command: Command) {
     :join(files, options) => join(files, options)
     :show(file) => io.write_stdout(report.contents(load(file)))
     :wear(file, options) => print_wear(file, options)
+    :life(files, options) => print_life(files, options)
   }
 }
 

@@ -266,6 +266,8 @@ test "whatever a readable file holds, it's either used or refused with exit code
     ("jan.tch", "show jan.tch"),
     ("jan.tch", "wear jan.tch --table wear.csv"),
     ("wear.csv", "wear jan.tch --table wear.csv"),
+    ("jan.tch", "life jan.tch feb.tch --table wear.csv"),
+    ("wear.csv", "life jan.tch feb.tch --table wear.csv"),
   )
 
   with_tool(() => {
@@ -853,4 +855,120 @@ table Concurrent | arguments: Str {
 
 test "two commands at once act as if one ran after the other" with scenarios {
   with_tool(() => check_concurrent(each(Concurrent.all).arguments, each(Concurrent.all).arguments))
+}
+
+// The sensor is dead all through February, and March finishes a swing that began in January.
+const quarter: [(Str, [u8])] = [
+  (
+    "jan.csv",
+    """
+      sensor,time,celsius
+      HP-7,2026-01-01T00:00:00Z,20
+      HP-7,2026-01-11T00:00:00Z,540
+      HP-7,2026-01-16T00:00:00Z,420
+      HP-7,2026-01-21T00:00:00Z,540
+      HP-7,2026-01-31T00:00:00Z,300
+
+      """,
+  ),
+  ("feb.csv", "sensor,time,celsius\nHP-7,2026-02-10T00:00:00Z,\nHP-7,2026-02-20T00:00:00Z,\n"),
+  (
+    "mar.csv",
+    """
+      sensor,time,celsius
+      HP-7,2026-03-02T00:00:00Z,40
+      HP-7,2026-03-12T00:00:00Z,545
+      HP-7,2026-03-17T00:00:00Z,250
+      HP-7,2026-03-27T00:00:00Z,540
+
+      """,
+  ),
+  ("wear.csv", "up_to,wear\n50,0\n150,0.00002\n300,0.0002\n600,0.001\n"),
+]
+
+fn with_quarter(scene: fn()) {
+  scenarios.run(main, autostart: false, files: quarter, () => {
+    for month in ["jan", "feb", "mar"] {
+      expect run_command("count {month}.csv --interval 240h -o {month}.tch") == CommandResult {}
+    }
+
+    scene()
+  })
+}
+
+// Counts a reading a day into NAME.tch. The first is this many days into 1970.
+fn count_days(name: Str, first_day: Int, degrees: [Int]) {
+  lines = List.filled_by(degrees.size, at => logs.Line {
+    time: Moment.epoch() + 24h * (first_day + at),
+    heat: :thousandths(1000 * degrees[at]),
+    interval: 24h,
+  })
+
+  expect count_lines(name, lines) == CommandResult {}
+}
+
+test "life has a row for each summary, in order of time" with scenarios {
+  with_quarter(() => {
+    expect run_command("life mar.tch jan.tch feb.tch --table wear.csv --before 0.25") == printed("""
+      Sensor    HP-7
+      Period    2026-01-01T00:00:00Z to 2026-03-27T00:00:00Z
+      Readings  9
+      Gaps      1
+
+                     Up to   In gaps    Total
+      2026-01-31T00:00:00Z        0s  0.25062
+      2026-02-20T00:00:00Z  480h0m0s  0.25062
+      2026-03-27T00:00:00Z  240h0m0s  0.25172
+
+      Wear before  0.25
+      Total wear   0.25172, plus any in the gaps
+
+      """)
+  })
+}
+
+test "life refuses the summaries that join does, in the same way" with scenarios {
+  with_quarter(() => {
+    count_days("other", 0, [20])
+    names = each("mar.tch jan.tch mar.tch", "jan.tch other.tch", "jan.tch feb.csv", "lost jan.tch")
+    outcome = run_command("life {names} --table {each("wear.csv", "lost.csv")}")
+    expect outcome.exit_code != 0 and outcome == run_command("join {names} -o out")
+  })
+}
+
+test "life refuses the tables that wear does, in the same way" with scenarios {
+  with_quarter(() => {
+    write_file("bad.csv", "up_to,wear\n{each("", "600,-1", "600,1\n50,2", "600,\"1", "522,1")}")
+    name = each("bad.csv", "lost.csv")
+    expect run_command("join jan.tch mar.tch -o both.tch") == CommandResult {}
+    outcome = run_command("life jan.tch mar.tch --table {name}")
+    expect outcome.exit_code != 0 and outcome == run_command("wear both.tch --table {name}")
+  })
+}
+
+test "of several swings that are off the table, life names the one that wear does" with scenarios {
+  with_quarter(() => {
+    count_days("a", 0, [0, 900, 100, 900])
+    count_days("b", 4, [200, 900])
+    expect run_command("join a.tch b.tch -o both.tch") == CommandResult {}
+    refusal = failure(1, "wear.csv: no row covers a swing of 700.00 °C")
+    expect run_command("wear both.tch --table wear.csv") == refusal
+    expect run_command("life a.tch b.tch --table wear.csv") == refusal
+  })
+}
+
+test "an option of life that's out of range exits with 2" with scenarios {
+  with_quarter(() => {
+    for option in ["--before -0.1", "--before 1.1e280", "--before nan", "--before some"] {
+      outcome = run_command("life jan.tch --table wear.csv {option}")
+      expect outcome.exit_code == 2 and outcome.stdout == ""
+    }
+
+    for option in ["--before 0", "--before 1e280"] {
+      expect run_command("life jan.tch --table wear.csv {option}").exit_code == 0
+    }
+
+    expect run_command("life jan.tch").exit_code == 2
+    expect run_command("life --table wear.csv").exit_code == 2
+  })
 }

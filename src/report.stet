@@ -3,6 +3,7 @@ import printf
 import time
 import unicode
 import ./joining { Conflict }
+import ./life
 import ./summary { Summary }
 import ./wear { Usage }
 
@@ -13,16 +14,18 @@ fn period_text(summary: Summary) -> Text {
 }
 
 // Every report starts with this, so that no figure is shown without its gaps.
-fn heading(summary: Summary) -> Text {
-  period = summary.period
-  var rows: List<List<Text>> = [
+fn overview(summary: Summary) -> List<List<Text>> {
+  [
     ["Sensor", summary.sensor],
     ["Period", period_text(summary)],
-    ["Readings", "{period.readings}"],
-    ["Gaps", "{period.gaps.size}"],
+    ["Readings", "{summary.period.readings}"],
+    ["Gaps", "{summary.period.gaps.size}"],
   ]
+}
 
-  for gap in period.gaps {
+fn heading(summary: Summary) -> Text {
+  var rows = overview(summary)
+  for gap in summary.period.gaps {
     rows.push([
       "",
       "{time_text(gap.from)} to {time_text(gap.to)} ({time.format_duration(gap.to - gap.from)})",
@@ -44,6 +47,11 @@ pub fn contents(summary: Summary) -> Text {
 // Ten significant digits leave out the rounding of floats. Adding 0 turns a table's -0 into 0.
 fn wear_text(amount: F64) -> Text { printf.format_double(amount + 0.0, 'g', 10) }
 
+fn total_text(total: F64, summary: Summary) -> Text {
+  shown = wear_text(total)
+  if summary.period.gaps.is_empty() { shown } else { "{shown}, plus any in the gaps" }
+}
+
 pub fn wear_by_band(summary: Summary, usages: [Usage]) -> Text {
   var bands: List<List<Text>> = [["Up to °C", "Cycles", "Unfinished", "Wear"]]
   var of_cycles = 0.0, of_unfinished = 0.0
@@ -54,18 +62,32 @@ pub fn wear_by_band(summary: Summary, usages: [Usage]) -> Text {
     of_unfinished += usage.unfinished_wear()
   }
 
-  total = wear_text(of_cycles + of_unfinished)
   totals: List<List<Text>> = [
     ["Wear from cycles", wear_text(of_cycles)],
     ["Wear from unfinished swings", wear_text(of_unfinished)],
-    [
-      "Total wear",
-      if summary.period.gaps.is_empty() { total } else { "{total}, plus any in the gaps" },
-    ],
+    ["Total wear", total_text(wear.total(usages), summary)],
   ]
 
   by_band = unicode.format_table(bands, [:right, :right, :right, :right])
   "{heading(summary)}\n{by_band}\n{unicode.format_table(totals, [])}"
+}
+
+pub fn wear_over_time(joined: Summary, rows: [life.Row], before: F64) -> Text {
+  var history: List<List<Text>> = [["Up to", "In gaps", "Total"]]
+  for row in rows {
+    history.push([time_text(row.up_to), time.format_duration(row.in_gaps), wear_text(row.total)])
+  }
+
+  closing: List<List<Text>> = [
+    ["Wear before", wear_text(before)],
+    ["Total wear", total_text(rows[rows.size - 1].total, joined)],
+  ]
+
+  [
+    unicode.format_table(overview(joined), []),
+    unicode.format_table(history, [:right, :right, :right]),
+    unicode.format_table(closing, []),
+  ].join("\n")
 }
 
 pub fn conflict(found: Conflict) -> Text {

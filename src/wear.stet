@@ -6,7 +6,7 @@ import ./rainflow { Celsius, Tally, Temperature }
 type NonNegative = F64 where it.is_finite() and it >= 0.0, "must be zero or more"
 
 // A summary has fewer than 1e19 swings, so their total wear is far below the largest float.
-type Weight = NonNegative where it <= 1e280, "must be at most 1e280"
+pub type Weight = NonNegative where it <= 1e280, "must be at most 1e280"
 
 type Limit = Celsius where it > 0, "must be more than zero"
 
@@ -170,4 +170,8 @@ pub fn Usage.unfinished_wear(self) -> F64 {
   tested claim result.is_finite()
 
   F64(@unfinished) / 2.0 * @band.wear
+}
+
+pub fn total(usages: [Usage]) -> F64 {
+  usages.sum(usage => usage.cycle_wear()) + usages.sum(usage => usage.unfinished_wear())
 }
