@@ -915,10 +915,10 @@ test "life has a row for each summary, in order of time" with scenarios {
       Readings  9
       Gaps      1
 
-                     Up to   In gaps    Total
-      2026-01-31T00:00:00Z        0s  0.25062
-      2026-02-20T00:00:00Z  480h0m0s  0.25062
-      2026-03-27T00:00:00Z  240h0m0s  0.25172
+                     Up to   In gaps    Added    Total
+      2026-01-31T00:00:00Z        0s  0.00062  0.25062
+      2026-02-20T00:00:00Z  480h0m0s        0  0.25062
+      2026-03-27T00:00:00Z  240h0m0s   0.0011  0.25172
 
       Wear before  0.25
       Total wear   0.25172, plus any in the gaps
@@ -970,5 +970,53 @@ test "an option of life that's out of range exits with 2" with scenarios {
 
     expect run_command("life jan.tch").exit_code == 2
     expect run_command("life --table wear.csv").exit_code == 2
+  })
+}
+
+// The cells of each row of a report of `life`.
+fn life_rows(arguments: Str) -> List<List<Text>> {
+  [_, rows, _] = run_command("life {arguments}").stdout.split_text("\n\n").map(part => "{part}")
+    else panic("a report has three parts")
+  rows.lines()[1..].map(line => line.words().map(cell => "{cell}"))
+}
+
+test "a growing swing is charged as it grows, however large the total is" with scenarios {
+  with_quarter(() => {
+    count_days("a", 0, [0, 500, 490])
+    count_days("b", 3, [450])
+    count_days("c", 4, [500])
+    count_days("d", 5, [550])
+    write_file("wear.csv", "up_to,wear\n10,1e-20\n50,3e-20\n500,1e6\n600,1000000.001\n")
+    rows = life_rows("a.tch b.tch c.tch d.tch --table wear.csv --before {each("0", "1e280")}")
+    expect rows.map(cells => cells[2]) == ["500000", "1e-20", "1.5e-20", "0.0005"]
+  })
+}
+
+test "life refuses a table whose wear falls, which wear still takes" with scenarios {
+  with_quarter(() => {
+    write_file("slip.csv", "up_to,wear\n50,0\n150,0.00002\n300,0.0002\n600,0.0001\n")
+    expect run_command("life {each("jan.tch mar.tch", "feb.tch")} --table slip.csv")
+      == failure(1, "slip.csv: the wear falls at up_to 600.00, so a growing swing would undo wear")
+    expect run_command("wear jan.tch --table slip.csv").exit_code == 0
+
+    write_file("short.csv", "up_to,wear\n50,2\n500,1\n")
+    expect run_command("life jan.tch --table short.csv")
+      == failure(1, "short.csv: no row covers a swing of 520.00 °C")
+
+    write_file("level.csv", "up_to,wear\n10,0\n50,-0\n300,0.5\n600,0.5\n")
+    expect life_rows("jan.tch --table level.csv") == [["2026-01-31T00:00:00Z", "0s", "1", "1"]]
+  })
+}
+
+test "life takes summaries from both versions" with scenarios {
+  with_first_version(() => {
+    write_file("dead.csv", "sensor,time,celsius\nHP-7,2026-01-01T05:00:00Z,\n")
+    write_file("wear.csv", "up_to,wear\n600,1\n")
+    expect run_command("count dead.csv --interval 1h -o dead.tch") == CommandResult {}
+    expect life_rows("b.tch dead.tch a.tch --table wear.csv") == [
+      ["2026-01-01T04:00:00Z", "4h0m0s", "1", "1"],
+      ["2026-01-01T05:00:00Z", "1h0m0s", "0", "1"],
+      ["2026-01-01T09:00:00Z", "4h0m0s", "1", "2"],
+    ]
   })
 }

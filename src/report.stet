@@ -73,9 +73,14 @@ pub fn wear_by_band(summary: Summary, usages: [Usage]) -> Text {
 }
 
 pub fn wear_over_time(joined: Summary, rows: [life.Row], before: F64) -> Text {
-  var history: List<List<Text>> = [["Up to", "In gaps", "Total"]]
+  var history: List<List<Text>> = [["Up to", "In gaps", "Added", "Total"]]
   for row in rows {
-    history.push([time_text(row.up_to), time.format_duration(row.in_gaps), wear_text(row.total)])
+    history.push([
+      time_text(row.up_to),
+      time.format_duration(row.in_gaps),
+      wear_text(row.added),
+      wear_text(row.total),
+    ])
   }
 
   closing: List<List<Text>> = [
@@ -85,7 +90,7 @@ pub fn wear_over_time(joined: Summary, rows: [life.Row], before: F64) -> Text {
 
   [
     unicode.format_table(overview(joined), []),
-    unicode.format_table(history, [:right, :right, :right]),
+    unicode.format_table(history, [:right, :right, :right, :right]),
     unicode.format_table(closing, []),
   ].join("\n")
 }

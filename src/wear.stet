@@ -175,3 +175,52 @@ pub fn Usage.unfinished_wear(self) -> F64 {
 pub fn total(usages: [Usage]) -> F64 {
   usages.sum(usage => usage.cycle_wear()) + usages.sum(usage => usage.unfinished_wear())
 }
+
+// Subtracts the decimals that two numbers are written as. If they're close, subtracting the floats
+// would bring their rounding up into the digits that are shown.
+pub fn difference(high: NonNegative, low: NonNegative) -> NonNegative {
+  require low <= high
+
+  if high >= 2.0 * low { return high - low }
+  (high_digits, high_exponent) = high.decimal_digits() else panic("it's finite")
+  (low_digits, low_exponent) = low.decimal_digits() else panic("it's finite")
+  exponent = min(high_exponent, low_exponent)
+  F64.from_decimal(
+    high_digits * 10.pow(high_exponent - exponent) - low_digits * 10.pow(low_exponent - exponent),
+    exponent,
+  )
+}
+
+// How much more a cycle wears in each band than in the band before it.
+pub fn Table.rises(self) -> List<NonNegative> {
+  var rises = List<NonNegative>(), below: Weight = 0.0
+  for band in @bands {
+    if band.wear < below {
+      fail BadTable {
+        message: "the wear falls at up_to {band.up_to}, so a growing swing would undo wear",
+      }
+    }
+
+    rises.push(difference(band.wear, below))
+    below = band.wear
+  }
+
+  rises
+}
+
+fn Usage.half_cycles(self) -> Int { 2 * @cycles + @unfinished }
+
+// The wear that was added between two weighings of a growing tally. Subtracting their totals would
+// lose a small wear beside a large one. So each band's rise is charged for the half cycles that
+// have newly reached that band or a higher one. Swings only grow, so no term is negative.
+pub fn added(earlier: [Usage], later: [Usage], rises: [NonNegative]) -> F64 {
+  require earlier.size == rises.size, later.size == rises.size
+
+  var amount = 0.0, arrivals = 0
+  for band in reverse 0..rises.size {
+    arrivals += later[band].half_cycles() - earlier[band].half_cycles()
+    amount += F64(arrivals) / 2.0 * rises[band]
+  }
+
+  amount
+}
