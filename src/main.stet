@@ -1,8 +1,10 @@
 // The command line, and all reading and writing of files.
+import big
 import cli
 import io
 import system
 import ./block
+import ./forecast { Forecast }
 import ./joining { Part }
 import ./life
 import ./period { Interval }
@@ -46,14 +48,21 @@ data Wear {
 }
 
 data Life {
-  table: cli.File,            // a CSV file with the columns up_to and wear
-  before: wear.Weight = 0.0,  // the wear from before these summaries
+  table: cli.File,              // a CSV file with the columns up_to and wear
+  before: wear.Weight = 0.0,    // the wear from before these summaries
+  limit: forecast.Limit = 1.0,  // the wear at which the pipe is used up
+  last: RowCount?,              // take the wear per year from just the last N summaries
 }
+
+type RowCount = big.Integer where it.sign() > 0, "must be 1 or more"
 
 Command is cli.Cli
 Join is cli.Cli { out as "-o --out" }
 Count is cli.Cli { out as "-o --out" }
-Life is cli.Cli { before as "--before WEAR" }
+
+Life is cli.Cli {
+  before as "--before WEAR", limit as "--limit WEAR", last as "--last N"
+}
 
 // Input that was read, but can't be used.
 data Refused { message: Text }
@@ -257,7 +266,10 @@ fn print_life(files: Files, options: Life) {
     life.rows(parts, joined.period, weights, options.before)
   })
 
-  io.write_stdout(report.wear_over_time(joined, rows, options.before))
+  // A number that's too large for an Int is more than all the rows.
+  recent = min(options.last?.to_int() else rows.size, rows.size)
+  outlook = Forecast(rows, recent, options.limit)
+  io.write_stdout(report.wear_over_time(joined, rows, options.before, outlook))
 }
 
 fn run(command: Command) {

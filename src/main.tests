@@ -920,8 +920,12 @@ test "life has a row for each summary, in order of time" with scenarios {
       2026-02-20T00:00:00Z  480h0m0s        0  0.25062
       2026-03-27T00:00:00Z  240h0m0s   0.0011  0.25172
 
-      Wear before  0.25
-      Total wear   0.25172, plus any in the gaps
+      Wear before     0.25
+      Total wear      0.25172, plus any in the gaps
+      Likely in gaps  0.0009381818182
+      Wear per year   0.01141454545, since 2026-01-01T00:00:00Z
+      Limit           1
+      Days left       23897, until 2091-08-30
 
       """)
   })
@@ -959,12 +963,15 @@ test "of several swings that are off the table, life names the one that wear doe
 
 test "an option of life that's out of range exits with 2" with scenarios {
   with_quarter(() => {
-    for option in ["--before -0.1", "--before 1.1e280", "--before nan", "--before some"] {
+    for option in [
+      "--before -0.1", "--before 1.1e280", "--before nan", "--before some", "--limit 0",
+      "--limit -1", "--limit 1.1e280", "--limit inf", "--last 0", "--last -1", "--last 1.5",
+    ] {
       outcome = run_command("life jan.tch --table wear.csv {option}")
       expect outcome.exit_code == 2 and outcome.stdout == ""
     }
 
-    for option in ["--before 0", "--before 1e280"] {
+    for option in ["--before 0", "--before 1e280", "--limit 1e-300", "--limit 1e280"] {
       expect run_command("life jan.tch --table wear.csv {option}").exit_code == 0
     }
 
@@ -1018,5 +1025,97 @@ test "life takes summaries from both versions" with scenarios {
       ["2026-01-01T05:00:00Z", "1h0m0s", "0", "1"],
       ["2026-01-01T09:00:00Z", "4h0m0s", "1", "2"],
     ]
+  })
+}
+
+test "--last takes the rate from the latest rows, or from all if there are fewer" with scenarios {
+  with_quarter(() => {
+    command = "life jan.tch feb.tch mar.tch --table wear.csv --before 0.25 --limit 0.5"
+    expect run_command("{command} --last 1") == printed("""
+      Sensor    HP-7
+      Period    2026-01-01T00:00:00Z to 2026-03-27T00:00:00Z
+      Readings  9
+      Gaps      1
+
+                     Up to   In gaps    Added    Total
+      2026-01-31T00:00:00Z        0s  0.00062  0.25062
+      2026-02-20T00:00:00Z  480h0m0s        0  0.25062
+      2026-03-27T00:00:00Z  240h0m0s   0.0011  0.25172
+
+      Wear before     0.25
+      Total wear      0.25172, plus any in the gaps
+      Likely in gaps  0.0009381818182
+      Wear per year   0.01606, since 2026-02-20T00:00:00Z
+      Limit           0.5
+      Days left       5621, until 2041-08-16
+
+      """)
+    expect run_command("{command} --last {each("3", "4", "9".repeat(30))}") == run_command(command)
+  })
+}
+
+test "with no watched time, life makes no estimate" with scenarios {
+  with_quarter(() => {
+    expect run_command("life feb.tch --table wear.csv") == printed("""
+      Sensor    HP-7
+      Period    2026-02-10T00:00:00Z to 2026-02-20T00:00:00Z
+      Readings  0
+      Gaps      1
+
+                     Up to   In gaps  Added  Total
+      2026-02-20T00:00:00Z  240h0m0s      0      0
+
+      Wear before     0
+      Total wear      0, plus any in the gaps
+      Likely in gaps  unknown
+      Wear per year   unknown
+      Limit           1
+      Days left       unknown
+
+      """)
+  })
+}
+
+test "the wear that's likely in gaps can use up a pipe" with scenarios {
+  with_quarter(() => {
+    expect run_command("life jan.tch mar.tch --table wear.csv --before 0.998") == printed("""
+      Sensor    HP-7
+      Period    2026-01-01T00:00:00Z to 2026-03-27T00:00:00Z
+      Readings  9
+      Gaps      1
+
+                     Up to   In gaps    Added    Total
+      2026-01-31T00:00:00Z        0s  0.00062  0.99862
+      2026-03-27T00:00:00Z  720h0m0s   0.0011  0.99972
+
+      Wear before     0.998
+      Total wear      0.99972, plus any in the gaps
+      Likely in gaps  0.0009381818182
+      Wear per year   0.01141454545, since 2026-01-01T00:00:00Z
+      Limit           1
+      Days left       none
+
+      """)
+  })
+}
+
+test "a date is given up to 36500 days ahead, even after the year 9999" with scenarios {
+  with_quarter(() => {
+    write_file(
+      "far.csv",
+      "sensor,time,celsius\nHP-7,9999-12-30T12:00:00Z,20\nHP-7,9999-12-31T12:00:00Z,540\n",
+    )
+
+    write_file("wear.csv", "up_to,wear\n600,2\n")
+    expect run_command("count far.csv --interval 24h -o far.tch") == CommandResult {}
+    (limit, left) = each(
+      ("1.5", "0, until 9999-12-31"),
+      ("61", "60, until 10000-02-29"),
+      ("36501", "36500, until 10099-12-06"),
+      ("36502", "over 36500"),
+    )
+
+    expect run_command("life far.tch --table wear.csv --limit {limit}").stdout
+      .ends_with("\nDays left       {left}\n")
   })
 }

@@ -2,6 +2,7 @@
 import printf
 import time
 import unicode
+import ./forecast { DaysLeft, Forecast }
 import ./joining { Conflict }
 import ./life
 import ./summary { Summary }
@@ -72,7 +73,24 @@ pub fn wear_by_band(summary: Summary, usages: [Usage]) -> Text {
   "{heading(summary)}\n{by_band}\n{unicode.format_table(totals, [])}"
 }
 
-pub fn wear_over_time(joined: Summary, rows: [life.Row], before: F64) -> Text {
+// The date that's this many days later. A Date ends with the year 9999, but the calendar repeats
+// every 400 years, so a later one is worked out that much earlier.
+fn date_text(start: Moment, days: Int) -> Text {
+  if time.date(start).plus_days(days) is some(date) { return "{date}" }
+  early = time.date(start).plus_days(days - 146_097) else panic("the horizon is under 400 years")
+  "{early.year + 400}-{early.month.zero_pad(2)}-{early.day.zero_pad(2)}"
+}
+
+fn days_left_text(days_left: DaysLeft, end: Moment) -> Text {
+  match days_left {
+    :used_up => "none"
+    :unknown => "unknown"
+    :days(days) => "{days}, until {date_text(end, days)}"
+    :beyond_horizon => "over {forecast.horizon}"
+  }
+}
+
+pub fn wear_over_time(joined: Summary, rows: [life.Row], before: F64, outlook: Forecast) -> Text {
   var history: List<List<Text>> = [["Up to", "In gaps", "Added", "Total"]]
   for row in rows {
     history.push([
@@ -83,9 +101,15 @@ pub fn wear_over_time(joined: Summary, rows: [life.Row], before: F64) -> Text {
     ])
   }
 
+  per_year =
+    outlook.rate.map(rate => "{wear_text(365.0 * rate.per_day)}, since {time_text(rate.since)}")
   closing: List<List<Text>> = [
     ["Wear before", wear_text(before)],
     ["Total wear", total_text(rows[rows.size - 1].total, joined)],
+    ["Likely in gaps", outlook.likely_in_gaps.map(amount => wear_text(amount)) else "unknown"],
+    ["Wear per year", per_year else "unknown"],
+    ["Limit", wear_text(outlook.limit)],
+    ["Days left", days_left_text(outlook.days_left, joined.period.last)],
   ]
 
   [

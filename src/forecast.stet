@@ -1,0 +1,50 @@
+// Estimates the wear that the gaps hide, and when a pipe will reach its limit.
+import printf
+import ./life { Row }
+import ./wear { Weight }
+
+pub type Limit = Weight where it > 0.0, "must be more than zero"
+
+// No date is given for more days than this.
+pub const horizon = 36_500
+
+pub type DaysLeft = used_up | unknown | days(Int) | beyond_horizon
+
+// The wear per day of watched time.
+pub data Rate { per_day: F64, since: Moment }
+
+// The likely wear and the rate are none if their rows have no watched time.
+pub data Forecast { likely_in_gaps: F64?, rate: Rate?, limit: Limit, days_left: DaysLeft }
+
+// The wear that these rows would add over this span, at their rate while they were watched.
+fn wear_over(span: Duration, rows: [Row]) -> F64? {
+  watched = rows.sum(row => row.watched())
+  if watched == 0s { return none }
+  rows.sum(row => row.added) * (F64(span.micros()) / F64(watched.micros()))
+}
+
+// Leaves out the rounding of floats, which could otherwise cost a whole day.
+fn to_ten_digits(amount: F64) -> F64 {
+  printf.format_double(amount, 'g', 10).to_float() else F64.infinity()
+}
+
+fn days_left(spent: F64, rate: Rate?, limit: Limit) -> DaysLeft {
+  rounded = to_ten_digits(spent)
+  if rounded >= limit { return :used_up }
+  per_day = rate?.per_day else return :unknown
+  if per_day == 0.0 { return :beyond_horizon }
+  whole_days = to_ten_digits(wear.difference(limit, rounded) / per_day).floor()
+  if whole_days > F64(horizon) { return :beyond_horizon }
+  :days(whole_days.to_int() else panic("it's from 0 to the horizon"))
+}
+
+// The rate is that of the last `recent` rows.
+pub fn Forecast.new(rows: [Row], recent: Size, limit: Limit) -> Forecast {
+  require 0 < recent <= rows.size
+
+  likely_in_gaps = wear_over(rows.sum(row => row.in_gaps), rows)
+  latest = rows.last_items(recent)
+  rate = wear_over(24h, latest).map(per_day => Rate { per_day, since: latest[0].from })
+  spent = rows[rows.size - 1].total + (likely_in_gaps else 0.0)
+  Forecast { likely_in_gaps, rate, limit, days_left: days_left(spent, rate, limit) }
+}
