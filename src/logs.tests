@@ -44,7 +44,7 @@ pub fn blocks_of(steps: [Step]) -> List<List<Line>> {
   blocks
 }
 
-fn time_text(moment: Moment) -> Text { time.Timestamp.of(moment).text() }
+pub fn time_text(moment: Moment) -> Text { time.Timestamp.of(moment).text() }
 
 pub fn decimal_text(units: Int, places: Int) -> Text {
   (size, one) = (units.abs(), 10.pow(places))

@@ -4,6 +4,7 @@ import server/scenarios {
   CommandResult, check_all_or_nothing, check_concurrent, read_file_bytes, run_command, write_file,
 }
 import sim
+import ./lives
 import ./logs
 import ./wear_tables
 
@@ -1117,5 +1118,74 @@ test "a date is given up to 36500 days ahead, even after the year 9999" with sce
 
     expect run_command("life far.tch --table wear.csv --limit {limit}").stdout
       .ends_with("\nDays left       {left}\n")
+  })
+}
+
+// Counts each block with an interval of its own, and returns the blocks with those intervals.
+fn count_blocks(steps: [logs.Step]) -> List<List<logs.Line>> {
+  var blocks = logs.blocks_of(steps)
+  for at, edit lines in blocks {
+    interval = sim.one_of([1m, 2m, 3m])
+    for edit line in lines { line.interval = interval }
+    expect count_lines("block{at}", lines) == CommandResult {}
+  }
+
+  blocks
+}
+
+// The names of the first blocks' summaries, in any order.
+fn shuffled_names(count: Int) -> Text {
+  var names = List<Text>()
+  for at in 0..count { names.insert(Sim.below(at + 1), "block{at}.tch") }
+  names.join(" ")
+}
+
+test "life prints what the planners' rules give, or refuses as wear does" (
+  first: logs.Step,
+  later: List<logs.Step>,
+  table_plan: wear_tables.Plan,
+  plan: lives.Plan,
+) with scenarios {
+  scenarios.run(main, autostart: false, () => {
+    blocks = count_blocks([first] + later)
+    lines = blocks.flat_map(block_lines => block_lines)
+    case = lives.Case { blocks, weights: wear_tables.table_for(lines, table_plan).rising(), plan }
+    write_file("wear.csv", case.weights.csv())
+    names = shuffled_names(blocks.size)
+    outcome = run_command("life {names} --table wear.csv {case.options()}")
+    if case.weights.uncovered(lines).is_empty() {
+      expect case.reports().map(text => printed(text)).has(outcome)
+    } else {
+      expect run_command("join {names} -o all.tch") == CommandResult {}
+      expect outcome.exit_code == 1 and outcome == run_command("wear all.tch --table wear.csv")
+    }
+  })
+}
+
+test "whatever the wears, no row is negative or changed by a later one, and they add up" (
+  first: logs.Step,
+  later: List<logs.Step>,
+  wears: [wear.Weight; 4],
+) with scenarios {
+  [a, b, c, d] = wears.sorted() else panic("there are four")
+  scenarios.run(main, autostart: false, () => {
+    count = count_blocks([first] + later).size
+    write_file("wear.csv", "up_to,wear\n1,{a}\n3,{b}\n1000,{c}\n6000,{d}\n")
+    rows = life_rows("{shuffled_names(count)} --table wear.csv")
+    fewer = 1 + Sim.below(count)
+    expect life_rows("{shuffled_names(fewer)} --table wear.csv") == rows[..fewer]
+    expect rows.all(cells => not cells[2].starts_with("-"))
+
+    total = rows[count - 1][3]
+    expect run_command("join {shuffled_names(count)} -o all.tch") == CommandResult {}
+    expect run_command("wear all.tch --table wear.csv").stdout
+      .trim_end()
+      .trim_suffix(", plus any in the gaps")
+      .ends_with(" {total}")
+
+    // Each side is off by up to half a unit in its tenth digit, and a wear below 1e-308 by more.
+    expected = total.to_float() else panic("it's finite")
+    sum = rows.sum(cells => cells[2].to_float() else panic("it's finite"))
+    expect sum.is_near(expected, expected * 1e-9 + 1e-308)
   })
 }

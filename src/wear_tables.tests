@@ -14,7 +14,7 @@ pub type End = at(Limit) | beside_a_swing(Offset)
 
 // A cycle's wear is in units of 10^exponent. These are few enough that an exact total has no more
 // than the ten digits that are shown.
-type Units = Int where 0 <= it <= 999_999
+pub type Units = Int where 0 <= it <= 999_999
 type Exponent = Int where -20 <= it <= 12
 
 pub data Plan { bands: List<(End, Units)>, exponent: Exponent, covers_any_swing: Bool }
@@ -45,6 +45,12 @@ pub fn table_for(lines: [Line], plan: Plan) -> Table {
   Table { bands: bands.sorted_by(band => band.up_to), exponent: plan.exponent }
 }
 
+// The same bands and wears, with the wears in rising order.
+pub fn Table.rising(self) -> Table {
+  units = @bands.map(band => band.units).sorted()
+  Table { ..self, bands: List.filled_by(units.size, at => Band { ..@bands[at], units: units[at] }) }
+}
+
 pub fn Table.csv(self) -> Text {
   rows = @bands.map(band => "{decimal_text(band.up_to, 2)},{band.units}e{@exponent}\n")
   "up_to,wear\n{rows.join("")}"
@@ -61,9 +67,16 @@ fn Table.count_in(self, band: Band, sizes: [Int]) -> Int {
   sizes.count(size => @bands.first_where(other => other.up_to >= size) == band)
 }
 
-fn Table.wear_text(self, half_units: Int) -> Text {
+pub fn Table.wear_text(self, half_units: Int) -> Text {
   exact = "{5 * half_units}e{@exponent - 1}".to_float() else panic("that's a number")
   printf.format_double(exact, 'g', 10)
+}
+
+// The total wear, if every swing is covered.
+pub fn Table.half_units(self, lines: [Line]) -> Int {
+  cycles = logs.counts_of(lines).cycles
+  sizes = cycles + cycles + unfinished_sizes(lines)
+  @bands.sum(band => @count_in(band, sizes) * band.units)
 }
 
 // What `wear` prints, if every swing is covered.

@@ -1,0 +1,117 @@
+// Draws the options of `life`, and says what it must print. This is written from the planners'
+// rules, and calls none of the program's code. Wears are in the units of the drawn table.
+import printf
+import time
+import ./logs { Line, time_text }
+import ./wear_tables { Table, Units }
+
+// How far the limit is above the total wear.
+type Headroom = Int where -2 <= it <= 500_000_000
+
+type Last = Int where 1 <= it <= 4
+
+pub data Plan { before: Units, headroom: Headroom, last: Last? }
+
+pub data Case { blocks: List<List<Line>>, weights: Table, plan: Plan }
+
+// Wears are counted in half units, and so are exact.
+data Row { from: Moment, up_to: Moment, in_gaps: Duration, added: Int, total: Int }
+
+fn Case.lines(self, blocks: Int) -> List<Line> { @blocks[..blocks].flat_map(lines => lines) }
+
+fn Case.total(self, blocks: Int) -> Int { 2 * @plan.before + @weights.half_units(@lines(blocks)) }
+
+fn Case.limit(self) -> Int { max(@total(@blocks.size) / 2 + @plan.headroom, 1) }
+
+pub fn Case.options(self) -> Text {
+  last = @plan.last.map(count => " --last {count}") else ""
+  "--before {@plan.before}e{@weights.exponent} --limit {@limit()}e{@weights.exponent}{last}"
+}
+
+fn Case.row(self, at: Int) -> Row {
+  lines = @lines(at + 1)
+  from = lines[max(@lines(at).size - 1, 0)].time
+  up_to = lines[lines.size - 1].time
+  in_gaps = logs.gaps_of(@lines(@blocks.size))
+    .sum(((start, end)) => max(min(end, up_to) - max(start, from), 0s))
+  Row { from, up_to, in_gaps, added: @total(at + 1) - @total(at), total: @total(at + 1) }
+}
+
+// A quotient's ten significant digits. If it's halfway between two roundings, either is right.
+fn roundings(amount: F64) -> List<F64> {
+  [1.0 - 1e-14, 1.0 + 1e-14].map(
+    error => printf.format_double(amount * error, 'g', 10).to_float() else panic("it's finite")
+  )
+}
+
+fn Case.wear_texts(self, units: F64) -> List<Text> {
+  roundings(units * F64.from_decimal(1, @weights.exponent))
+    .map(amount => printf.format_double(amount, 'g', 10))
+}
+
+fn per_microsecond(rows: [Row]) -> F64? {
+  watched = rows[rows.size - 1].up_to - rows[0].from - rows.sum(row => row.in_gaps)
+  if watched == 0s {
+    none
+  } else {
+    F64(rows.sum(row => row.added)) / 2.0 / F64(watched.micros())
+  }
+}
+
+fn Case.days_left(self, spent: F64, rate: F64?, end: Moment) -> List<Text> {
+  if spent >= F64(@limit()) { return ["none"] }
+  per_day = rate.map(amount => amount * 86_400e6) else return ["unknown"]
+  if per_day == 0.0 { return ["over 36500"] }
+
+  // Any wear is at least half a unit, so its ten digits are whole ten-billionths.
+  (digits, exponent) = spent.decimal_digits() else panic("it's finite")
+  left = F64(@limit() * 10.pow(10) - digits * 10.pow(exponent + 10)) / 1e10
+  roundings(left / per_day).map(exact => {
+    days = exact.to_int() else panic("it's under 1e18")
+    if days > 36_500 { "over 36500" } else { "{days}, until {time.date(end + 24h * days)}" }
+  })
+}
+
+// What each closing line may be.
+fn Case.closing(self, rows: [Row]) -> List<(Text, List<Text>)> {
+  last = rows[rows.size - 1]
+  warning = if logs.gaps_of(@lines(rows.size)).is_empty() { "" } else { ", plus any in the gaps" }
+  likely = per_microsecond(rows).map(rate => rate * F64(rows.sum(row => row.in_gaps).micros()))
+  recent = rows.last_items(@plan.last else rows.size)
+  rate = per_microsecond(recent)
+  per_year = rate.map(amount => {
+    @wear_texts(amount * 365.0 * 86_400e6).map(text => "{text}, since {time_text(recent[0].from)}")
+  })
+
+  spent = roundings(F64(last.total) / 2.0 + (likely else 0.0))
+  [
+    ("Wear before     ", [@weights.wear_text(2 * @plan.before)]),
+    ("Total wear      ", ["{@weights.wear_text(last.total)}{warning}"]),
+    ("Likely in gaps  ", likely.map(amount => @wear_texts(amount)) else ["unknown"]),
+    ("Wear per year   ", per_year else ["unknown"]),
+    ("Limit           ", [@weights.wear_text(2 * @limit())]),
+    ("Days left       ", spent.flat_map(amount => @days_left(amount, rate, last.up_to))),
+  ]
+}
+
+// What `life` may print, if every swing is covered. There's only one report, but for a tie.
+pub fn Case.reports(self) -> Set<Text> {
+  rows = List.filled_by(@blocks.size, at => @row(at))
+  var cells: List<List<Text>> = [["Up to", "In gaps", "Added", "Total"]]
+  for row in rows {
+    cells.push([
+      time_text(row.up_to),
+      time.format_duration(row.in_gaps),
+      @weights.wear_text(row.added),
+      @weights.wear_text(row.total),
+    ])
+  }
+
+  heading = logs.heading_of(@lines(rows.size)).lines()[..4].join("\n")
+  var reports: List<Text> = ["{heading}\n\n{logs.right_aligned(cells)}\n"]
+  for (label, values) in @closing(rows) {
+    reports = reports.flat_map(start => values.map(value => "{start}{label}{value}\n"))
+  }
+
+  Set.of(reports)
+}
