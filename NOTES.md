@@ -2,9 +2,9 @@
 
 ## Open questions
 - `Days left` starts from "the limit less that sum". Is that the total plus the likely wear before
-  or after it's taken to ten significant digits? `life` takes it after, since that's the figure that
-  was just found to be below the limit, so the days can't be negative. The two can differ by a day
-  at a boundary, and by more only if a day's wear is below the sum's tenth digit.
+  or after it's taken to ten significant digits? `life` takes it before, to the 15 digits that a
+  float holds. Otherwise a sum of 0.991666… and a day's wear of 0.000333… would leave 24 days and
+  not 25, and a sum that's rounded down would flatter the pipe.
 
 ## Rules that must always hold
 1. Joining consecutive summaries gives exactly the counts, unpaired points and gaps of one run over
@@ -64,4 +64,5 @@
   number from 1, however large.
 - `Days left` takes the total plus the likely wear to ten significant digits before it's compared
   with the limit, and the days to ten before they're rounded down. So 36500.9 days show as 36500,
-  with a date. A date after the year 9999 has a year of five digits.
+  with a date. A date after the year 9999 has a year of five digits. If a limit of more than ten
+  digits is only reached by the sum's further digits, 0 days are left.

@@ -24,16 +24,19 @@ fn wear_over(span: Duration, rows: [Row]) -> F64? {
 }
 
 // Leaves out the rounding of floats, which could otherwise cost a whole day.
-fn to_ten_digits(amount: F64) -> F64 {
-  printf.format_double(amount, 'g', 10).to_float() else F64.infinity()
+fn to_digits(amount: F64, digits: Size) -> F64 {
+  printf.format_double(amount, 'g', digits).to_float() else F64.infinity()
 }
 
 fn days_left(spent: F64, rate: Rate?, limit: Limit) -> DaysLeft {
-  rounded = to_ten_digits(spent)
-  if rounded >= limit { return :used_up }
+  if to_digits(spent, 10) >= limit { return :used_up }
   per_day = rate?.per_day else return :unknown
   if per_day == 0.0 { return :beyond_horizon }
-  whole_days = to_ten_digits(wear.difference(limit, rounded) / per_day).floor()
+
+  // A float holds 15 digits. If the limit has more than ten, the sum may be just past it.
+  sum = to_digits(spent, 15)
+  if sum >= limit { return :days(0) }
+  whole_days = to_digits(wear.difference(limit, sum) / per_day, 10).floor()
   if whole_days > F64(horizon) { return :beyond_horizon }
   :days(whole_days.to_int() else panic("it's from 0 to the horizon"))
 }

@@ -15,6 +15,12 @@ test "days are rounded down, but the rounding of floats costs none" {
   expect at_rate(0.9, 0.001) == :days(100)
   expect at_rate(0.0, 0.1, limit: 0.3) == :days(3)
   expect at_rate(0.9999999, 1e-8) == :days(10)
+  expect at_rate(each(0.9999998999999999, 0.9999999000000002), 1e-8) == :days(10)
+}
+
+test "the sum's digits beyond the tenth still count toward the days" {
+  expect at_rate(0.99 + 0.005 / 3.0, 0.001 / 3.0) == :days(25)
+  expect at_rate(0.99999999994, 1e-12) == :days(60)
 }
 
 test "a limit of more than ten digits never leaves fewer than no days" {

@@ -58,17 +58,15 @@ fn per_microsecond(rows: [Row]) -> F64? {
   }
 }
 
-fn Case.days_left(self, spent: F64, rate: F64?, end: Moment) -> List<Text> {
+// The sum is the last row's total plus the likely wear, and `spent` is that to ten digits.
+fn Case.days_left(self, last: Row, likely: F64, spent: F64, rate: F64?) -> List<Text> {
   if spent >= F64(@limit()) { return ["none"] }
   per_day = rate.map(amount => amount * 86_400e6) else return ["unknown"]
   if per_day == 0.0 { return ["over 36500"] }
-
-  // Any wear is at least half a unit, so its ten digits are whole ten-billionths.
-  (digits, exponent) = spent.decimal_digits() else panic("it's finite")
-  left = F64(@limit() * 10.pow(10) - digits * 10.pow(exponent + 10)) / 1e10
+  left = F64(2 * @limit() - last.total) / 2.0 - likely
   roundings(left / per_day).map(exact => {
     days = exact.to_int() else panic("it's under 1e18")
-    if days > 36_500 { "over 36500" } else { "{days}, until {time.date(end + 24h * days)}" }
+    if days > 36_500 { "over 36500" } else { "{days}, until {time.date(last.up_to + 24h * days)}" }
   })
 }
 
@@ -90,7 +88,7 @@ fn Case.closing(self, rows: [Row]) -> List<(Text, List<Text>)> {
     ("Likely in gaps  ", likely.map(amount => @wear_texts(amount)) else ["unknown"]),
     ("Wear per year   ", per_year else ["unknown"]),
     ("Limit           ", [@weights.wear_text(2 * @limit())]),
-    ("Days left       ", spent.flat_map(amount => @days_left(amount, rate, last.up_to))),
+    ("Days left       ", spent.flat_map(amount => @days_left(last, likely else 0.0, amount, rate))),
   ]
 }
 
