@@ -48,6 +48,12 @@ pub fn join(parts: [Part]) -> Summary {
     }
   }
 
+  // It runs from the earliest part's start to the latest one's end.
+  claim if succeeds {
+    result.period.first == by_start(parts)[0].summary.period.first
+      and result.period.last == by_start(parts)[parts.size - 1].summary.period.last
+  }
+
   // It has their sensor, and each of their gaps lies within one of its own.
   claim if succeeds {
     every part in parts {

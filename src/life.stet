@@ -11,10 +11,39 @@ pub fn Row.watched(self) -> Duration { @up_to - @from - @in_gaps }
 
 // One row for each part, in order of time. `joined` is the period of their join.
 pub fn rows(parts: [Part], joined: Period, weights: Table, before: Weight) -> List<Row> {
+  spec ordered = joining.by_start(parts)
+  proved require parts.size > 0 and ordered[parts.size - 1].summary.period.last == joined.last
+
+  // Each row runs from where the one before it ended, to its own summary's end.
+  claim if succeeds {
+    result.size == parts.size and every i in 0..result.size {
+      result[i].from == (if i == 0 { joined.first } else { result[i - 1].up_to })
+        and result[i].up_to == ordered[i].summary.period.last
+    }
+  }
+
+  // It has its own share of each gap, and only the rest of its time is watched.
+  claim if succeeds {
+    every row in result {
+      row.in_gaps.micros() == joined.gaps.sum(gap => gap.overlap(row.from, row.up_to))
+        and 0s <= row.in_gaps <= row.up_to - row.from
+    }
+  }
+
+  // No time in gaps is lost or counted twice.
+  claim if succeeds {
+    result.sum(row => row.in_gaps.micros())
+      == joined.gaps.sum(gap => gap.to.micros() - gap.from.micros())
+  }
+
   rises = weights.rises()
   var found = List<Row>(), tally = Tally(), from = joined.first
   var earlier = weights.weigh(tally)
   for part in joining.by_start(parts) {
+    invariant joined.first <= from
+    invariant found.sum(row => row.in_gaps.micros())
+      == joined.gaps.sum(gap => gap.overlap(joined.first, from))
+
     tally.append(part.summary.tally)
     usages = weights.weigh(tally)
     up_to = part.summary.period.last

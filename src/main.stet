@@ -256,6 +256,22 @@ fn print_wear(file: cli.File, options: Wear) {
 }
 
 fn print_life(files: Files, options: Life) {
+  // The rows are those of every summary, with the gaps of their own join.
+  claim before life.rows(parts, whole, _, _) {
+    parts.size == files.size
+      and (every i in 0..files.size {
+        any load(file) returned summary {
+          identical(file, files[i]) and identical(summary, parts[i].summary)
+        }
+      })
+      and any joining.join(given) returned summary {
+        identical(given, parts) and summary.period == whole
+      }
+  }
+
+  // It saves nothing.
+  claim never uses files except [files.read]
+
   parts = files.map(file => Part { name: file.text(), summary: load(file) })
   var joined = joining.join(parts)
   rows = with_table(options.table, weights => {

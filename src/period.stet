@@ -95,6 +95,11 @@ pub spec fn Period.has_gap_over(self, from: Moment, to: Moment) -> Bool {
   any gap in @gaps { gap.from <= from and to <= gap.to }
 }
 
+// The microseconds of this gap that lie between two moments.
+pub spec fn Gap.overlap(self, from: Moment, to: Moment) -> Int {
+  max(min(@to.micros(), to.micros()) - max(@from.micros(), from.micros()), 0)
+}
+
 // No missed reading is hidden, and no gap is stretched over a reading.
 pub proof fn gaps_match_rows(period: Period, series: [Row]) {
   require period.is_period_of(series)
@@ -153,6 +158,15 @@ pub fn Period.append(edit self, later: Period) {
   claim @first == old @first and @last == later.last and @readings == old @readings + later.readings
   claim every gap in old @gaps + later.gaps { @has_gap_over(gap.from, gap.to) }
 
+  // Time that has already passed is no more or less in gaps than it was.
+  claim every from: Moment {
+    every to: Moment {
+      if to <= old @last {
+        @gaps.sum(gap => gap.overlap(from, to)) == (old @gaps).sum(gap => gap.overlap(from, to))
+      }
+    }
+  }
+
   // A gap between the two periods takes in the gap at each empty edge.
   if @ends_empty or later.starts_empty or later.first - @last > @interval {
     from = if @ends_empty { @gaps.remove(@gaps.size - 1).from } else { @last }
@@ -170,9 +184,15 @@ pub fn Period.append(edit self, later: Period) {
 // How much of the time between these two moments lies in gaps.
 pub fn Period.time_in_gaps(self, from: Moment, to: Moment) -> Duration {
   require from <= to
+  claim result.micros() == @gaps.sum(gap => gap.overlap(from, to))
+  claim 0s <= result <= to - from
 
   var total = 0s
-  for gap in @gaps[@gaps.partition_point(gap => gap.to <= from)..] {
+  start = @gaps.partition_point(gap => gap.to <= from)
+  for at, gap in @gaps[start..] {
+    invariant total.micros() == @gaps[..start + at].sum(done => done.overlap(from, to))
+    invariant 0s <= total <= if at == 0 { 0s } else { min(@gaps[start + at - 1].to, to) - from }
+
     if gap.from >= to { break }
     total += min(gap.to, to) - max(gap.from, from)
   }
