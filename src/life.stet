@@ -36,10 +36,19 @@ pub fn rows(parts: [Part], joined: Period, weights: Table, before: Weight) -> Li
       == joined.gaps.sum(gap => gap.to.micros() - gap.from.micros())
   }
 
+  // No row undoes any wear.
+  claim if succeeds {
+    every row in result { row.added >= 0.0 }
+  }
+
   rises = weights.rises()
   var found = List<Row>(), tally = Tally(), from = joined.first
   var earlier = weights.weigh(tally)
   for part in joining.by_start(parts) {
+    invariant earlier.size == weights.bands.size and every band in 0..earlier.size {
+      wear.halves_from(earlier, band) == tally.halves_above(weights.floor_of(band))
+    }
+
     invariant joined.first <= from
     invariant found.sum(row => row.in_gaps.micros())
       == joined.gaps.sum(gap => gap.overlap(joined.first, from))

@@ -29,6 +29,15 @@ pub spec fn Tally.cycles(self, swing: Swing) -> Int { @counts.get(swing) else 0 
 // The number of temperatures that are in a cycle or unpaired.
 pub spec fn Tally.points(self) -> Int { 2 * @counts.values().sum() + @unpaired.size }
 
+pub spec fn cycles_above(counts: Map<Swing, Int>, size: Celsius) -> Int {
+  counts.entry_list().sum(entry => if entry.key > size { entry.value } else { 0 })
+}
+
+// The half cycles that are larger than this. An unfinished swing is one, and a cycle is two.
+pub spec fn Tally.halves_above(self, size: Celsius) -> Int {
+  2 * cycles_above(@counts, size) + swings_above(@unpaired, size)
+}
+
 // Whether this is what one run over these temperatures gives.
 pub spec fn Tally.is_count_of(self, temperatures: [Temperature]) -> Bool {
   opaque
@@ -73,7 +82,18 @@ pub fn Tally.add(edit self, temperature: Temperature) {
       == (old self).cycles(swing) + closed_by(old @unpaired, temperature).count_of(swing)
   }
 
+  // Swings only grow.
+  claim every size: Celsius { @halves_above(size) >= (old self).halves_above(size) } by {
+    step_shrinks_no_swing(old @unpaired, temperature, size)
+  }
+
   loop {
+    invariant every least: Celsius {
+      cycles_above(@counts, least) + closed_by(@unpaired, temperature).count(swing => swing > least)
+        == cycles_above(old @counts, least)
+          + closed_by(old @unpaired, temperature).count(swing => swing > least)
+    }
+
     invariant 2 * @counts.values().sum() + @unpaired.size <= (old self).points()
     invariant with_point(@unpaired, temperature) == with_point(old @unpaired, temperature)
     invariant every swing: Swing {
@@ -111,8 +131,10 @@ pub fn Tally.append(edit self, later: Tally) {
   }
 
   claim @points() <= (old self).points() + later.points()
+  claim every size: Celsius { @halves_above(size) >= (old self).halves_above(size) }
 
   for at, temperature in later.unpaired {
+    invariant every size: Celsius { @halves_above(size) >= (old self).halves_above(size) }
     invariant @points() <= (old self).points() + at
     invariant @unpaired == unpaired_after(old @unpaired, later.unpaired[..at])
     invariant every swing: Swing {
@@ -142,6 +164,10 @@ fn Tally.add_counts(edit self, counts: Map<Swing, Int>) {
   proved require every _, cycles in counts { cycles > 0 }
   claim @unpaired == old @unpaired
   claim @counts.values().sum() == old @counts.values().sum() + counts.values().sum()
+  claim every size: Celsius {
+    cycles_above(@counts, size) >= cycles_above(old @counts, size)
+  }
+
   claim every swing: Swing {
     @cycles(swing) == (old self).cycles(swing) + (counts.get(swing) else 0)
   }

@@ -65,6 +65,14 @@ pub spec fn cycles_in(points: [Temperature], series: [Temperature]) -> [Celsius]
   cycles_in(points, earlier) + closed_by(unpaired_after(points, earlier), last)
 }
 
+// How many of the swings from each of these points to the next are larger than this.
+pub spec fn swings_above(points: [Temperature], size: Celsius) -> Int {
+  n = points.size
+  if n < 2 { return 0 }
+  swings_above(points[..n - 1], size)
+    + if distance(points[n - 2], points[n - 1]) > size { 1 } else { 0 }
+}
+
 // How far the temperature moved in all, up and down.
 spec fn travel(series: [Temperature]) -> Int {
   n = series.size

@@ -1,4 +1,6 @@
 // Weights a tally with the planners' wear table, by Miner's rule: the wear of all cycles adds up.
+part proofs/wear
+
 import csv
 import system
 import ./rainflow { Celsius, Tally, Temperature }
@@ -72,6 +74,13 @@ spec fn Table.is_in_band(self, size: Celsius, band: Int) -> Bool {
 
 // How many of these swings each band has.
 fn Table.count_by_band(self, swings: [Swings]) -> List<Int> {
+  claim if succeeds and every group in swings { group.size >= 0 } {
+    every band in 0..@bands.size {
+      result[band..].sum()
+        == swings.sum(group => if group.size > @floor_of(band) { group.count } else { 0 })
+    }
+  }
+
   claim succeeds == every group in swings { @covers(group.size) }
   claim if succeeds {
     result.size == @bands.size and result.sum() == swings.sum(group => group.count)
@@ -100,6 +109,12 @@ fn whole_cycles(tally: Tally) -> List<Swings> {
 
 fn unfinished_swings(points: [Temperature]) -> List<Swings> {
   claim result.sum(group => group.count) == max(points.size - 1, 0)
+  claim every least: Celsius {
+    result.sum(group => if group.size > least { group.count } else { 0 })
+      == rainflow.swings_above(points, least)
+  } by {
+    one_group_per_swing(points, result, least)
+  }
 
   List.filled_by(max(points.size - 1, 0), at => Swings {
     size: (points[at + 1] - points[at]).abs(),
@@ -117,6 +132,18 @@ spec fn swing_at(tally: Tally, at: Int) -> Celsius {
 spec fn Table.covers_all(self, tally: Tally) -> Bool {
   (every size, _ in tally.counts { @covers(size) })
     and every at in 0..tally.unpaired.size - 1 { @covers(swing_at(tally, at)) }
+}
+
+// The size that this band's swings are larger than.
+pub spec fn Table.floor_of(self, band: Int) -> Celsius {
+  if 0 < band <= @bands.size { @bands[band - 1].up_to } else { -1 }
+}
+
+// The half cycles in this band and all higher ones.
+pub spec fn halves_from(usages: [Usage], band: Int) -> Int {
+  require 0 <= band <= usages.size
+
+  usages[band..].sum(usage => 2 * usage.cycles + usage.unfinished)
 }
 
 pub fn Table.weigh(self, tally: Tally) -> List<Usage> {
@@ -141,6 +168,13 @@ pub fn Table.weigh(self, tally: Tally) -> List<Usage> {
     }
   }
 
+  // So the bands from any one on hold just the half cycles that are too large for those below it.
+  claim if succeeds {
+    every band in 0..@bands.size {
+      halves_from(result, band) == tally.halves_above(@floor_of(band))
+    }
+  }
+
   // No cycle or unfinished swing is left out.
   claim if succeeds {
     result.sum(usage => usage.cycles) == tally.counts.values().sum()
@@ -152,11 +186,27 @@ pub fn Table.weigh(self, tally: Tally) -> List<Usage> {
 
   cycles = @count_by_band(whole_cycles(tally))
   unfinished = @count_by_band(unfinished_swings(tally.unpaired))
-  List.filled_by(@bands.size, at => Usage {
+  usages = List.filled_by(@bands.size, at => Usage {
     band: @bands[at],
     cycles: cycles[at],
     unfinished: unfinished[at],
   })
+
+  prove every band in 0..@bands.size {
+    halves_from(usages, band) == 2 * cycles[band..].sum() + unfinished[band..].sum()
+  } by {
+    halves_of_columns(usages, cycles, unfinished, band)
+  }
+
+  prove every band in 0..@bands.size {
+    cycles[band..].sum() == rainflow.cycles_above(tally.counts, @floor_of(band))
+  }
+
+  prove every band in 0..@bands.size {
+    unfinished[band..].sum() == rainflow.swings_above(tally.unpaired, @floor_of(band))
+  }
+
+  usages
 }
 
 pub fn Usage.cycle_wear(self) -> F64 {
@@ -215,10 +265,25 @@ fn Usage.half_cycles(self) -> Int { 2 * @cycles + @unfinished }
 // have newly reached that band or a higher one. Swings only grow, so no term is negative.
 pub fn added(earlier: [Usage], later: [Usage], rises: [NonNegative]) -> F64 {
   require earlier.size == rises.size, later.size == rises.size
+  proved require every band in 0..rises.size {
+    halves_from(earlier, band) <= halves_from(later, band)
+  }
+
+  claim result >= 0.0
 
   var amount = 0.0, arrivals = 0
   for band in reverse 0..rises.size {
+    invariant amount >= 0.0 and arrivals == halves_from(later, band) - halves_from(earlier, band)
+
     arrivals += later[band].half_cycles() - earlier[band].half_cycles()
+    prove arrivals == halves_from(later, band) - halves_from(earlier, band) by {
+      peel_band(later, band)
+      peel_band(earlier, band)
+    }
+
+    prove arrivals >= 0
+    prove 0.0 <= F64(arrivals) / 2.0 <= 1e19
+    prove F64(arrivals) / 2.0 * rises[band] >= 0.0
     amount += F64(arrivals) / 2.0 * rises[band]
   }
 

@@ -168,3 +168,22 @@ proof fn step_keeps_movement(points: [Temperature], next: Temperature) {
     step_keeps_movement(points[..n - 2], next)
   }
 }
+
+// One more temperature never leaves fewer half cycles above any size. A swing that it takes away
+// comes back as half of a cycle, or as part of a larger swing.
+proof fn step_shrinks_no_swing(points: [Temperature], next: Temperature, size: Celsius) {
+  require is_settled(points)
+  claim swings_above(with_point(points, next), size)
+      + 2 * closed_by(points, next).count(swing => swing > size)
+    >= swings_above(points, size)
+  decreases points.size
+
+  n = points.size
+  if n >= 4 and is_cycle(points[n - 4], points[n - 3], points[n - 2], next) {
+    step_shrinks_no_swing(points[..n - 2], next, size)
+  }
+
+  if n >= 3 and is_cycle(points[n - 3], points[n - 2], points[n - 1], next) {
+    step_shrinks_no_swing(points[..n - 1], next, size)
+  }
+}
