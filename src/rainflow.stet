@@ -134,7 +134,6 @@ pub fn Tally.append(edit self, later: Tally) {
   claim every size: Celsius { @halves_above(size) >= (old self).halves_above(size) }
 
   for at, temperature in later.unpaired {
-    invariant every size: Celsius { @halves_above(size) >= (old self).halves_above(size) }
     invariant @points() <= (old self).points() + at
     invariant @unpaired == unpaired_after(old @unpaired, later.unpaired[..at])
     invariant every swing: Swing {

@@ -31,8 +31,5 @@ proof fn halves_of_columns(usages: [Usage], cycles: [Int], unfinished: [Int], ba
   claim halves_from(usages, band) == 2 * cycles[band..].sum() + unfinished[band..].sum()
   decreases usages.size - band
 
-  if band < usages.size {
-    peel_band(usages, band)
-    halves_of_columns(usages, cycles, unfinished, band + 1)
-  }
+  if band < usages.size { halves_of_columns(usages, cycles, unfinished, band + 1) }
 }
