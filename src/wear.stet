@@ -243,6 +243,9 @@ pub fn difference(high: NonNegative, low: NonNegative) -> NonNegative {
 
 // How much more a cycle wears in each band than in the band before it.
 pub fn Table.rises(self) -> List<NonNegative> {
+  // A table is refused if its wear falls from one row to the next, and only then.
+  claim succeeds == every at in 1..@bands.size { @bands[at - 1].wear <= @bands[at].wear }
+
   var rises = List<NonNegative>(), below: Weight = 0.0
   for band in @bands {
     if band.wear < below {

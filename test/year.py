@@ -3,6 +3,7 @@
 # ASTM E1049's three-point method, which is a different algorithm from the program's.
 import collections
 import datetime
+import fractions
 import itertools
 import os
 import pathlib
@@ -64,6 +65,11 @@ def shown_half_cycles(report):
     return halves
 
 
+def wear_of(halves):
+    """The wear of these half cycles, by the table in wear.csv."""
+    return sum(count * (0 if swing <= 100 else 1 if swing <= 10000 else 500) for swing, count in halves.items())
+
+
 readings = list(year_of_readings())
 write_block("whole.csv", readings)
 run("count", "whole.csv", "--interval", "1m", "-o", "whole.tch")
@@ -85,7 +91,7 @@ gaps = [f"{a.isoformat()}Z to {b.isoformat()}Z" for a, b in zip(times, times[1:]
 assert gaps and f"Gaps      {len(gaps)}\n" in report and all(gap in report for gap in gaps)
 
 pathlib.Path("wear.csv").write_text("up_to,wear\n1,0\n100,2\n600,1000\n")
-total = sum(count * (0 if swing <= 100 else 1 if swing <= 10000 else 500) for swing, count in halves.items())
+total = wear_of(halves)
 assert run("wear", "year.tch", "--table", "wear.csv").endswith(f" {total}, plus any in the gaps\n")
 
 # The report splits that total by band, and between cycles and unfinished swings.
@@ -127,3 +133,35 @@ edges = [f"{time.isoformat()}Z" for time in times[:-1:2] + times[-1:]]
 heading = run("wear", "flaky.tch", "--table", "wear.csv").split("\n\n")[0].splitlines()
 assert heading[3] == f"Gaps      {len(edges) - 1}"
 assert [line.split()[:3] for line in heading[4:]] == [[a, "to", b] for a, b in zip(edges, edges[1:])]
+
+# Those gaps fill the whole year, so `life` has no watched time.
+hours, minutes = divmod((times[-1] - times[0]) // datetime.timedelta(minutes=1), 60)
+_, history, closing = run("life", "flaky.tch", "--table", "wear.csv", "--limit", "1e9").split("\n\n")
+assert history.splitlines()[1].split()[1] == f"{hours}h{minutes}m0s"
+assert closing.endswith("Days left       unknown\n")
+
+# The first year again, with a summary for each day. Each month's last row has the wear of all the
+# readings so far, and the forecast is compared with exact arithmetic.
+days = []
+for day, block in itertools.groupby(readings, lambda reading: reading[0].date()):
+    write_block("day.csv", block)
+    run("count", "day.csv", "--interval", "1m", "-o", f"{day}.tch")
+    days.append(day)
+names = [f"{day}.tch" for day in reversed(days)]
+_, history, closing = run("life", *names, "--table", "wear.csv", "--limit", "1e6").split("\n\n")
+cells = [row.split() for row in history.splitlines()[1:]]
+totals = [int(row[3]) for row in cells]
+assert list(itertools.accumulate(int(row[2]) for row in cells)) == totals == sorted(totals)
+for month, last_total in {day.month: so_far for day, so_far in zip(days, totals, strict=True)}.items():
+    assert last_total == wear_of(astm_half_cycles(level for time, level in readings if time.month <= month))
+
+waits = [(b - a).seconds for a, b in zip(times, times[1:])]
+in_gaps = sum(wait for wait in waits if wait > 60)
+per_second = fractions.Fraction(total, sum(waits) - in_gaps)
+days_left = (10**6 - total - per_second * in_gaps) // (per_second * 86400)
+assert closing.splitlines()[2:] == [
+    f"Likely in gaps  {float(per_second * in_gaps):.10g}",
+    f"Wear per year   {float(per_second * 86400 * 365):.10g}, since 2026-01-01T00:00:00Z",
+    "Limit           1000000",
+    f"Days left       {days_left}, until {days[-1] + datetime.timedelta(days=days_left)}",
+]
