@@ -1,10 +1,7 @@
 # Notes
 
 ## Open questions
-- `Days left` starts from "the limit less that sum". Is that the total plus the likely wear before
-  or after it's taken to ten significant digits? `life` takes it before, to the 15 digits that a
-  float holds. Otherwise a sum of 0.991666… and a day's wear of 0.000333… would leave 24 days and
-  not 25, and a sum that's rounded down would flatter the pipe.
+None.
 
 ## Rules that must always hold
 1. Joining consecutive summaries gives exactly the counts, unpaired points and gaps of one run over
@@ -63,6 +60,8 @@
 - `--before` is from 0 to 1e280, and `--limit` is above 0 and at most 1e280. `--last` is any whole
   number from 1, however large.
 - `Days left` takes the total plus the likely wear to ten significant digits before it's compared
-  with the limit, and the days to ten before they're rounded down. So 36500.9 days show as 36500,
-  with a date. A date after the year 9999 has a year of five digits. If a limit of more than ten
-  digits is only reached by the sum's further digits, 0 days are left.
+  with the limit. The days come from that sum before it's taken to ten, with the 15 digits that a
+  float holds. If a limit of more than ten digits is only reached by those further digits, 0 days
+  are left.
+- The days are taken to ten significant digits before they're rounded down. So 36500.9 days show as
+  36500, with a date. A date after the year 9999 has a year of five digits.
