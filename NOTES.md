@@ -1,7 +1,10 @@
 # Notes
 
 ## Open questions
-None.
+- Is a reading that `--ignore` leaves out a missed one? The ticket's cases only have such readings
+  where the interval leaves a gap anyway. `count` treats one as an empty row, so it's in a gap
+  whatever the interval, and the period includes it. Dropping the row would hide that the pipe
+  wasn't watched, against rule 4. But a logger that often writes a false value gets many gaps.
 
 ## Rules that must always hold
 1. Joining consecutive summaries gives exactly the counts, unpaired points and gaps of one run over
@@ -14,13 +17,15 @@ None.
 6. A saved summary is never overwritten or left half written.
 7. Every swing is weighted once, by its own band of the wear table.
 8. Every row of a block is counted with its own time and temperature, or else the block is refused.
-   Only a blank row is skipped.
+   Only a blank row is skipped. A row whose reading is ignored is counted as an empty one.
 9. A block that's cut anywhere but at a line's end is refused.
 10. Each line below the header of a block or a wear table counts as a row of its own, or is blank,
     or else the file is refused.
 11. In `life`, the rows' added wear sums to the wear of the joined summaries, and is never negative.
 12. Giving `life` a later summary too never changes an earlier row.
 13. All time in gaps is in exactly one row of `life`, and never counts as watched.
+14. An ignored reading never makes or changes a swing, and every other reading still counts.
+15. Without `--ignore`, `count` ignores no reading.
 
 ## Other rules
 - A period runs from its first row to its last, empty or not.
@@ -36,7 +41,11 @@ None.
   cycles when weighing, so that a summary can still be joined.
 - Temperatures are rounded to a hundredth of a degree from all their digits as written, with ties to
   even. Swings aren't binned or filtered any further, so give noise a band with no wear.
-- A temperature below -273.15 or above 5000 °C is refused, since it's a logger's error code.
+- A temperature below -273.15 or above 5000 °C is refused, since it's a logger's error code, unless
+  it's ignored.
+- A row whose reading is ignored isn't blank, so it still needs its sensor and time.
+- Zeros at the end of an `--ignore` value don't count as decimals, and it may have an exponent, as
+  a wear table's `up_to` may. So `-9999.000` and `-9.999e3` both mean -9999.
 - Sensors' names must match exactly, apart from spaces around a CSV cell. A report shows a control
   character in a name as U+FFFD.
 - A block's columns may be in any order, and others are ignored. Spaces around a column's name don't
