@@ -138,31 +138,30 @@ fn cell(rows: csv.LineReader, column: Str) -> Str {
   rows.row[at].trim()
 }
 
+const not_a_temperature = "expected a temperature from -273.15 to 5000"
+
 // Loggers leave the temperature empty when the sensor didn't answer.
 fn parse_row(rows: csv.LineReader, interval: Interval) -> Row {
   celsius = cell(rows, "celsius")
   moment = time.parse(cell(rows, "time"))
     else fail bad_row(rows, "expected a time with a zone, such as 2026-01-31T23:59:00Z")
   if celsius.is_empty() { return Row { time: moment, temperature: none, interval } }
-  temperature = parse_temperature(celsius)
-    else fail bad_row(rows, "expected a temperature from -273.15 to 5000")
+  reading = parse_celsius(celsius) else fail bad_row(rows, not_a_temperature)
+  temperature = Temperature.of(reading) else fail bad_row(rows, not_a_temperature)
   Row { time: moment, temperature, interval }
 }
 
 // Rounds to the nearest hundredth of a degree.
-fn parse_temperature(text: Str) -> Temperature? {
-  // One that needs no rounding is kept exactly, unless it's out of range.
-  claim if Celsius.read(text) is some(written) {
-    if -273.15 <= written <= 5000 { result == written } else { result is none }
-  }
+fn parse_celsius(text: Str) -> Celsius? {
+  // One that needs no rounding is kept exactly.
+  claim if Celsius.read(text) is some(written) { result == written }
 
   // Nothing but a number is taken for a temperature, so a logger's "-" or "ERR" can't become 0.
   claim if result is not none {
     Celsius.read(text) is not none or decimal.split(text) is not none
   }
 
-  exact = Celsius.read(text)
-  Temperature.of(try (exact else round_to_hundredths(text)))
+  Celsius.read(text) else round_to_hundredths(text)
 }
 
 // This goes by the digits as written, since a float would turn 2.6749999999999998 into a tie.

@@ -13,7 +13,13 @@ fn problem_in(text: Str) -> Text {
   "none"
 }
 
-test parse_temperature {
+// What a block's only row is counted as, or none if it's refused.
+fn temperature_of(text: Str) -> Temperature? {
+  found = summarize("{header}p,2026-01-01T00:00:00Z,{text}") catch _ { return none }
+  (try found).tally.unpaired[0]
+}
+
+test temperature_of {
   "20"                       => 20
   "-273.15"                  => -273.15
   "5e3"                      => 5000
@@ -63,7 +69,7 @@ test "a temperature is rounded from all of its digits" (
     "{sign}{size}{rest}E-{rest.size + 2}",
   )
 
-  expect parse_temperature(text) is some(found)
+  expect temperature_of(text) is some(found)
     and found.units == if hundredths < 0 { -rounded } else { rounded }
 }
 

@@ -1,5 +1,5 @@
 // What a row of a block means, for the claims. Of the code that it judges, this only calls
-// `parse_temperature`.
+// `parse_celsius`.
 part of block
 
 // The claims of Summary are about lists of rows, and a list holds at most 2^48.
@@ -29,8 +29,10 @@ spec fn is_blank(rows: csv.LineReader) -> Bool {
 spec fn row_in(rows: csv.LineReader, interval: Interval) -> Row? {
   moment = try time.parse(try text_in(rows, "time"))
   celsius = try text_in(rows, "celsius")
-  temperature = if celsius == "" { none } else { some(try parse_temperature(celsius)) }
-  Row { time: moment, temperature, interval }
+  if celsius == "" { return Row { time: moment, temperature: none, interval } }
+  reading = try parse_celsius(celsius)
+  if reading < -273.15 or reading > 5000 { return none }
+  Row { time: moment, temperature: Temperature(reading), interval }
 }
 
 spec fn rows_in(rows: csv.LineReader, interval: Interval) -> [Row] {
