@@ -10,9 +10,13 @@ import ./summary { Sensor, Summary }
 
 pub data BadLine { line: Int, message: Text }
 
+// What a logger writes in place of a reading when something goes wrong.
+pub type FalseValue = Celsius where -1_000_000 <= it <= 1_000_000
+
 // Summarizes a block a line at a time, so that its readings needn't fit in memory.
 pub unique type Reader {
   pub readonly interval: Interval,
+  pub readonly ignored: List<FalseValue>,
   rows: csv.LineReader,
   summary: Summary? = none,
   // The rows so far, which only the claims see.
@@ -20,14 +24,14 @@ pub unique type Reader {
 }
   claim summarizes(@summary, @series)
 
-pub fn Reader.new(interval: Interval) -> Reader {
-  claim result.interval == interval and result.series == []
+pub fn Reader.new(interval: Interval, ignored: List<FalseValue>) -> Reader {
+  claim result.interval == interval and result.ignored == ignored and result.series == []
 
-  Reader { interval, rows: csv.named_line_reader(',') }
+  Reader { interval, ignored, rows: csv.named_line_reader(',') }
 }
 
 pub fn Reader.add_line(edit self, line: [u8]) {
-  claim @interval == old @interval
+  claim @interval == old @interval and @ignored == old @ignored
 
   // The line goes to the CSV reader, once.
   claim csv.LineReader.add_line.calls.size == 1 and csv.LineReader.add_line(_, line) called
@@ -36,11 +40,12 @@ pub fn Reader.add_line(edit self, line: [u8]) {
   claim if succeeds { not @rows.is_mid_row() }
 
   // It's refused if it leaves a quote open, is malformed, is from another sensor or is out of
-  // order, and only then. Otherwise its row is counted, with its own time and temperature.
+  // order, and only then. Otherwise its row is counted with its own time, and with its own
+  // temperature unless that's ignored.
   claim every csv.LineReader.add_line(rows, _) returned outcome {
-    succeeds == is_acceptable(outcome, rows, @interval, old @summary)
+    succeeds == is_acceptable(outcome, rows, @interval, @ignored, old @summary)
       and if succeeds {
-        @series == old @series + completed_by(outcome, rows, @interval)
+        @series == old @series + completed_by(outcome, rows, @interval, @ignored)
       }
   }
 
@@ -114,7 +119,7 @@ fn Reader.add_row(edit self) {
     return
   }
 
-  row = parse_row(@rows, @interval)
+  row = parse_row(@rows, @interval, @ignored)
   if edit @summary is some(so_far) {
     so_far.add(sensor, row) catch refusal { fail bad_row(@rows, explain(refusal)) }
   } else {
@@ -140,13 +145,16 @@ fn cell(rows: csv.LineReader, column: Str) -> Str {
 
 const not_a_temperature = "expected a temperature from -273.15 to 5000"
 
-// Loggers leave the temperature empty when the sensor didn't answer.
-fn parse_row(rows: csv.LineReader, interval: Interval) -> Row {
+// Loggers leave the temperature empty when the sensor didn't answer. One that writes a false value
+// has missed the reading too, so its row stays, and makes a gap.
+fn parse_row(rows: csv.LineReader, interval: Interval, ignored: [FalseValue]) -> Row {
   celsius = cell(rows, "celsius")
   moment = time.parse(cell(rows, "time"))
     else fail bad_row(rows, "expected a time with a zone, such as 2026-01-31T23:59:00Z")
-  if celsius.is_empty() { return Row { time: moment, temperature: none, interval } }
+  missed = Row { time: moment, temperature: none, interval }
+  if celsius.is_empty() { return missed }
   reading = parse_celsius(celsius) else fail bad_row(rows, not_a_temperature)
+  if ignored.any(value => value == reading) { return missed }
   temperature = Temperature.of(reading) else fail bad_row(rows, not_a_temperature)
   Row { time: moment, temperature, interval }
 }

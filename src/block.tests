@@ -2,14 +2,14 @@ import ./logs
 
 const header = "sensor,time,celsius\n"
 
-fn summarize(text: Str) -> Summary? {
-  var reader = Reader(1m)
+fn summarize(text: Str, ignored: List<FalseValue> = []) -> Summary? {
+  var reader = Reader(1m, ignored)
   for line in text.lines() { reader.add_line(line) }
   reader.finish()
 }
 
-fn problem_in(text: Str) -> Text {
-  _ = summarize(text) catch bad { return "{bad.line}: {bad.message}" }
+fn problem_in(text: Str, ignored: List<FalseValue> = []) -> Text {
+  _ = summarize(text, ignored) catch bad { return "{bad.line}: {bad.message}" }
   "none"
 }
 
@@ -106,6 +106,50 @@ test "an empty row's sensor and time are checked" {
   expect problem_in("{start}p,{each("", "2026-01-01 00:02:00")},")
     == "3: expected a time with a zone, such as 2026-01-31T23:59:00Z"
   expect problem_in("{header},2026-01-01T00:02:00Z,") == "2: the sensor has no name"
+}
+
+// What becomes of a block's only row, if these values are ignored.
+fn fate_of(text: Str) -> Text {
+  ignored: List<FalseValue> = [0, 850.25, -9999, 1_000_000, -1_000_000]
+  found = summarize("{header}p,2026-01-01T00:00:00Z,{text}", ignored) catch _ { return "refused" }
+  if found == summarize("{header}p,2026-01-01T00:00:00Z,") { return "missed" }
+  if found == summarize("{header}p,2026-01-01T00:00:00Z,{text}") { "counted" } else { "changed" }
+}
+
+test fate_of {
+  "0.00"                   => "missed"
+  "-0.0"                   => "missed"
+  "0.004"                  => "missed"
+  "-0.005"                 => "missed"
+  "1e-400"                 => "missed"
+  "0.00500000000000000001" => "counted"
+  "0.01"                   => "counted"
+  "-0.01"                  => "counted"
+  "850.254"                => "missed"
+  "850.245"                => "counted"
+  "850.255"                => "counted"
+  "-9999.0"                => "missed"
+  "-9.999E+03"             => "missed"
+  "-9998.995"              => "missed"
+  "-9999.01"               => "refused"
+  "9999"                   => "refused"
+  "1000000.005"            => "missed"
+  "-999999.99999999999999" => "missed"
+  "1000000.006"            => "refused"
+  "1e400"                  => "refused"
+  "ERR"                    => "refused"
+  "NaN"                    => "refused"
+  "-"                      => "refused"
+}
+
+test "an ignored reading's sensor and time are checked, and its row isn't blank" {
+  start = "{header}p,2026-01-01T00:01:00Z,{each("0", "20")}\n"
+  expect problem_in("{start}{each("q", "")},2026-01-01T00:02:00Z,0", [0])
+    == "3: the sensor isn't the one on the lines above"
+  expect problem_in("{start}p,2026-01-01T00:0{each(0, 1)}:00Z,0", [0])
+    == "3: the time isn't after the reading before it"
+  expect problem_in("{start},,0", [0])
+    == "3: expected a time with a zone, such as 2026-01-31T23:59:00Z"
 }
 
 test "a temperature alone isn't skipped" {

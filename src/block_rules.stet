@@ -26,26 +26,40 @@ spec fn is_blank(rows: csv.LineReader) -> Bool {
 }
 
 // The row that these cells spell, or none if they're blank or malformed.
-spec fn row_in(rows: csv.LineReader, interval: Interval) -> Row? {
+spec fn row_in(rows: csv.LineReader, interval: Interval, ignored: [FalseValue]) -> Row? {
   moment = try time.parse(try text_in(rows, "time"))
   celsius = try text_in(rows, "celsius")
   if celsius == "" { return Row { time: moment, temperature: none, interval } }
   reading = try parse_celsius(celsius)
+  if any value in ignored { value == reading } {
+    return Row { time: moment, temperature: none, interval }
+  }
+
   if reading < -273.15 or reading > 5000 { return none }
   Row { time: moment, temperature: Temperature(reading), interval }
 }
 
-spec fn rows_in(rows: csv.LineReader, interval: Interval) -> [Row] {
-  if row_in(rows, interval) is some(row) { [row] } else { [] }
+spec fn rows_in(rows: csv.LineReader, interval: Interval, ignored: [FalseValue]) -> [Row] {
+  if row_in(rows, interval, ignored) is some(row) { [row] } else { [] }
 }
 
 // The row, if any, that a step of the CSV reader completed.
-spec fn completed_by(outcome: csv.LineResult, rows: csv.LineReader, interval: Interval) -> [Row] {
-  if outcome is :row { rows_in(rows, interval) } else { [] }
+spec fn completed_by(
+  outcome: csv.LineResult,
+  rows: csv.LineReader,
+  interval: Interval,
+  ignored: [FalseValue],
+) -> [Row] {
+  if outcome is :row { rows_in(rows, interval, ignored) } else { [] }
 }
 
-spec fn can_follow(rows: csv.LineReader, interval: Interval, summary: Summary?) -> Bool {
-  row = row_in(rows, interval) else return false
+spec fn can_follow(
+  rows: csv.LineReader,
+  interval: Interval,
+  ignored: [FalseValue],
+  summary: Summary?,
+) -> Bool {
+  row = row_in(rows, interval, ignored) else return false
   sensor = text_in(rows, "sensor") else return false
   so_far = summary else return sensor != ""
   sensor == so_far.sensor and row.time > so_far.period.last
@@ -55,11 +69,12 @@ spec fn is_acceptable(
   outcome: csv.LineResult,
   rows: csv.LineReader,
   interval: Interval,
+  ignored: [FalseValue],
   summary: Summary?,
 ) -> Bool {
   if rows.is_mid_row() { return false }
   match outcome {
-    :row => is_blank(rows) or can_follow(rows, interval, summary)
+    :row => is_blank(rows) or can_follow(rows, interval, ignored, summary)
     :need_input => true
     :invalid(_) => false
   }

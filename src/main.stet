@@ -35,8 +35,9 @@ type Command =
 type Files = List<cli.File> where it.size > 0
 
 data Count {
-  interval: Interval,  // readings further apart than this leave a gap, as in 30s or 5m
-  out: cli.File,       // the summary to create
+  interval: Interval,              // readings further apart than this leave a gap, as in 30s or 5m
+  ignore: List<block.FalseValue>,  // take a reading of this value as missed
+  out: cli.File,                   // the summary to create
 }
 
 data Join {
@@ -58,7 +59,7 @@ type RowCount = big.Integer where it.sign() > 0, "must be 1 or more"
 
 Command is cli.Cli
 Join is cli.Cli { out as "-o --out" }
-Count is cli.Cli { out as "-o --out" }
+Count is cli.Cli { ignore as "--ignore VALUE", out as "-o --out" }
 
 Life is cli.Cli {
   before as "--before WEAR", limit as "--limit WEAR", last as "--last N"
@@ -111,9 +112,12 @@ fn content_of(line: [u8], is_first: Bool) -> [u8] {
 const no_line_ending = "it has no line ending, so the file may be cut short."
   + " If the file is whole, adding one will do"
 
-fn read_block(file: cli.File, interval: Interval) -> Summary? {
-  // A bad line is never skipped, and the block's summary is the reader's, at this interval.
-  claim before block.Reader.add_line(reader, _) { reader.interval == interval }
+fn read_block(file: cli.File, interval: Interval, ignored: List<block.FalseValue>) -> Summary? {
+  // A bad line is never skipped, and the block's summary is the reader's, with these options.
+  claim before block.Reader.add_line(reader, _) {
+    reader.interval == interval and reader.ignored == ignored
+  }
+
   claim if succeeds {
     block.Reader.add_line never failed
       and last block.Reader.finish returned found
@@ -140,7 +144,7 @@ fn read_block(file: cli.File, interval: Interval) -> Summary? {
   }
 
   {
-    var input = io.reader(file.path()), reader = block.Reader(interval), number = 1
+    var input = io.reader(file.path()), reader = block.Reader(interval, ignored), number = 1
     while buffer_line(edit input) is some(size) {
       invariant input.name == file.path().display() and input.end == system.no_limit
       invariant every contents: List<u8> {
@@ -188,9 +192,10 @@ fn count(files: Files, options: Count) {
   // No block is left out of the join.
   claim before joining.join(parts) {
     every file in files {
-      any read_block(source, interval) returned found {
+      any read_block(source, interval, ignored) returned found {
         identical(source, file)
           and interval == options.interval
+          and ignored == options.ignore
           and if found is some(summary) {
             any part in parts { identical(part.summary, summary) }
           }
@@ -205,7 +210,7 @@ fn count(files: Files, options: Count) {
 
   var parts = List<Part>()
   for file in files {
-    if read_block(file, options.interval) is some(summary) {
+    if read_block(file, options.interval, options.ignore) is some(summary) {
       parts.push(Part { name: file.text(), summary })
     }
   }

@@ -552,6 +552,183 @@ test "empty rows can overlap, or be from another sensor" with scenarios {
   })
 }
 
+// These loggers write 0, -9999, 32767 or ERR when something goes wrong.
+const faulty: [(Str, [u8])] = [
+  (
+    "jan.csv",
+    """
+      sensor,time,celsius
+      HP-7,2026-01-31T18:00:00Z,540
+      HP-7,2026-01-31T19:00:00Z,535
+      HP-7,2026-01-31T20:00:00Z,540
+      HP-7,2026-01-31T21:00:00Z,0
+      HP-7,2026-01-31T22:00:00Z,540
+      HP-7,2026-01-31T23:00:00Z,300
+
+      """,
+  ),
+  (
+    "a.csv",
+    """
+      sensor,time,celsius
+      HP-7,2026-01-31T18:00:00Z,20
+      HP-7,2026-01-31T19:00:00Z,0.00
+      HP-7,2026-01-31T20:00:00Z,-0.0
+      HP-7,2026-01-31T21:00:00Z,400
+      HP-7,2026-01-31T22:00:00Z,0.01
+      HP-7,2026-01-31T23:00:00Z,0.004
+      HP-7,2026-02-01T00:00:00Z,250
+
+      """,
+  ),
+  (
+    "b.csv",
+    """
+      sensor,time,celsius
+      HP-7,2026-02-01T01:00:00Z,100
+      HP-7,2026-02-01T02:00:00Z,-9999.0
+      HP-7,2026-02-01T03:00:00Z,540
+      HP-7,2026-02-01T04:00:00Z,32767
+      HP-7,2026-02-01T05:00:00Z,200
+
+      """,
+  ),
+  (
+    "err.csv",
+    """
+      sensor,time,celsius
+      HP-7,2026-01-31T18:00:00Z,540
+      HP-7,2026-01-31T19:00:00Z,ERR
+      HP-7,2026-01-31T20:00:00Z,300
+
+      """,
+  ),
+  ("wear.csv", "up_to,wear\n10,0\n100,1e-6\n300,0.0001\n600,0.001\n"),
+]
+
+fn with_faulty(scene: fn()) { scenarios.run(main, autostart: false, files: faulty, scene) }
+
+test "an ignored 0 is no cold stop" with scenarios {
+  with_faulty(() => {
+    expect run_command("count jan.csv --interval 1h --ignore 0 -o jan.tch") == CommandResult {}
+    expect run_command("show jan.tch") == printed("""
+      Sensor    HP-7
+      Period    2026-01-31T18:00:00Z to 2026-01-31T23:00:00Z
+      Readings  5
+      Gaps      1
+                2026-01-31T20:00:00Z to 2026-01-31T22:00:00Z (2h0m0s)
+
+      Swing °C  Cycles
+          5.00       1
+
+      Unpaired °C  540.00 300.00
+
+      """)
+
+    expect run_command("wear jan.tch --table wear.csv") == printed("""
+      Sensor    HP-7
+      Period    2026-01-31T18:00:00Z to 2026-01-31T23:00:00Z
+      Readings  5
+      Gaps      1
+                2026-01-31T20:00:00Z to 2026-01-31T22:00:00Z (2h0m0s)
+
+      Up to °C  Cycles  Unfinished   Wear
+         10.00       1           0      0
+        100.00       0           0      0
+        300.00       0           1  5e-05
+        600.00       0           0      0
+
+      Wear from cycles             0
+      Wear from unfinished swings  5e-05
+      Total wear                   5e-05, plus any in the gaps
+
+      """)
+  })
+}
+
+test "several values are ignored in every block, even if they're repeated or unused"
+    with scenarios {
+  with_faulty(() => {
+    options = "--ignore 0 --ignore -9999 --ignore 32767 --ignore 850.25 --ignore 0.00"
+    expect run_command("count b.csv a.csv --interval 1h {options} -o both.tch") == CommandResult {}
+    expect run_command("show both.tch") == printed("""
+      Sensor    HP-7
+      Period    2026-01-31T18:00:00Z to 2026-02-01T05:00:00Z
+      Readings  7
+      Gaps      4
+                2026-01-31T18:00:00Z to 2026-01-31T21:00:00Z (3h0m0s)
+                2026-01-31T22:00:00Z to 2026-02-01T00:00:00Z (2h0m0s)
+                2026-02-01T01:00:00Z to 2026-02-01T03:00:00Z (2h0m0s)
+                2026-02-01T03:00:00Z to 2026-02-01T05:00:00Z (2h0m0s)
+
+      Swing °C  Cycles
+        150.00       1
+
+      Unpaired °C  20.00 400.00 0.01 540.00 200.00
+
+      """)
+  })
+}
+
+test "an ignored reading is in a gap whatever the interval, even at a block's edge" with scenarios {
+  with_faulty(() => {
+    expect run_command("count jan.csv --interval 24h --ignore 0 --ignore 300 -o jan.tch")
+      == CommandResult {}
+    expect run_command("show jan.tch").stdout.starts_with("""
+      Sensor    HP-7
+      Period    2026-01-31T18:00:00Z to 2026-01-31T23:00:00Z
+      Readings  4
+      Gaps      2
+                2026-01-31T20:00:00Z to 2026-01-31T22:00:00Z (2h0m0s)
+                2026-01-31T22:00:00Z to 2026-01-31T23:00:00Z (1h0m0s)
+
+      """)
+  })
+}
+
+test "a bad reading that isn't ignored is still refused" with scenarios {
+  with_faulty(() => {
+    expect run_command("count b.csv --interval 1h --ignore -9999 -o out")
+      == failure(1, "b.csv: line 5: expected a temperature from -273.15 to 5000")
+    expect run_command("count err.csv --interval 1h --ignore 0 -o out")
+      == failure(1, "err.csv: line 3: expected a temperature from -273.15 to 5000")
+    expect read_file_bytes("out") is none
+  })
+}
+
+test "--ignore takes a number up to a million either way, with two decimals" with scenarios {
+  with_faulty(() => {
+    value = each("1000000", "-1000000.00", "-0.01", "-.5", "+7", "-9999.000", "-9.999e3")
+    expect run_command("count a.csv --interval 1h --ignore {value} -o a.tch") == CommandResult {}
+    expect run_command("count a.csv --interval 1h -o plain.tch") == CommandResult {}
+    expect read_file_bytes("a.tch") == read_file_bytes("plain.tch")
+  })
+}
+
+test "any other value exits with 2, names --ignore and saves nothing" with scenarios {
+  with_faulty(() => {
+    value = each("0.004", "1000000.01", "-1000000.01", "1e400", "ERR", "NaN", "-inf", "0,1", "")
+    outcome = run_command("count a.csv --interval 1h --ignore 0 --ignore {value} -o a.tch")
+    expect outcome.exit_code == 2 and outcome.stdout == ""
+    expect outcome.stderr.lines()[0].contains("--ignore")
+    expect read_file_bytes("a.tch") is none
+  })
+}
+
+test "only count takes --ignore" with scenarios {
+  with_tool(() => {
+    write_file("wear.csv", "up_to,wear\n600,1\n")
+    command = each(
+      "join jan.tch -o out",
+      "show jan.tch",
+      "wear jan.tch --table wear.csv",
+      "life jan.tch --table wear.csv",
+    )
+
+    expect run_command("{command} --ignore 0").exit_code == 2
+  })
+}
+
 // Counts these lines into NAME.tch.
 fn count_lines(
   name: Str,
