@@ -29,6 +29,7 @@ pub data Line {
   time: Moment,
   zone: Zone = 0,
   heat: Heat?,
+  filler: Text = "",                    // what's written if there's no heat
   interval: Duration = usual_interval,  // the one that its block is counted with
 }
 
@@ -51,9 +52,9 @@ pub fn decimal_text(units: Int, places: Int) -> Text {
   "{if units < 0 { "-" } else { "" }}{size / one}.{(size % one).zero_pad(places)}"
 }
 
-fn heat_text(heat: Heat?) -> Text {
-  match heat {
-    none => ""
+fn heat_text(line: Line) -> Text {
+  match line.heat {
+    none => line.filler
     some(:degrees(level)) => "{level}"
     some(:thousandths(units)) => decimal_text(units, 3)
   }
@@ -91,7 +92,7 @@ pub fn cell_text(line: Line, column: Column, quoting: Quoting) -> Text {
   match column {
     :sensor => quoting.around(line.sensor)
     :time => quoting.around(local_time_text(line.time, line.zone))
-    :celsius => quoting.around(heat_text(line.heat))
+    :celsius => quoting.around(heat_text(line))
     :note => "\"valve 2\"\", open, then shut\""
   }
 }
@@ -147,7 +148,7 @@ pub fn heading_of(lines: [Line]) -> Text {
 }
 
 // Rounds to the nearest, and a tie to the even one.
-fn hundredths_of(heat: Heat) -> Int {
+pub fn hundredths_of(heat: Heat) -> Int {
   match heat {
     :degrees(level) => 100 * level
     :thousandths(units) => {
@@ -155,6 +156,14 @@ fn hundredths_of(heat: Heat) -> Int {
       if rest > 5 or (rest == 5 and below % 2 != 0) { below + 1 } else { below }
     }
   }
+}
+
+// A reading is missed if it rounds to one of these hundredths of a degree.
+pub fn ignoring(lines: [Line], values: [Int]) -> List<Line> {
+  lines.map(line => {
+    is_ignored = line.heat is some(heat) and values.has(hundredths_of(heat))
+    Line { ..line, heat: if is_ignored { none } else { line.heat }, filler: "" }
+  })
 }
 
 // The cycles and the unpaired points, in hundredths of a degree.

@@ -771,6 +771,44 @@ test "every summary shows the period, gaps and cycles of its rows" (
   })
 }
 
+type FalseHundredths = Int where -100_000_000 <= it <= 100_000_000
+
+test "ignored readings are missed ones, and all the others count" (
+  first: logs.Step,
+  later: List<logs.Step>,
+  layout: logs.Layout,
+  code: FalseHundredths,
+) with scenarios {
+  // The logger writes its code for a missed reading. Some true readings are ignored too, and so are
+  // some values that are a hundredth away from one.
+  blocks = logs.blocks_of([first] + later)
+  var values: List<Int> = [code]
+  for heat in blocks.flat_map(lines => lines).filter_map(line => line.heat) {
+    if Sim.below(3) == 0 {
+      values.push(logs.hundredths_of(heat) + sim.one_of([0, 0, -1, 1]))
+    }
+  }
+
+  filler = logs.decimal_text(10 * code + Sim.below(9) - 4, 3)
+  options = values.map(value => "--ignore {logs.decimal_text(value, 2)}").join(" ")
+  scenarios.run(main, autostart: false, () => {
+    var names = List<Text>()
+    for at, lines in blocks {
+      written = lines.map(line => logs.Line { ..line, filler })
+      write_file("block{at}.csv", logs.csv_of(written, layout))
+      names.insert(Sim.below(at + 1), "block{at}.csv")
+    }
+
+    expect run_command("count {names.join(" ")} --interval 2m {options} -o out") == CommandResult {}
+    kept = logs.ignoring(blocks.flat_map(lines => lines), values)
+    expect run_command("show out") == printed(logs.contents_of(kept))
+
+    // The summary has no trace of the values, so it joins as that of the emptied rows would.
+    expect count_lines("emptied", kept) == CommandResult {}
+    expect read_file_bytes("out") == read_file_bytes("emptied.tch")
+  })
+}
+
 // Counts the start of a good block, as if the rest hadn't been written yet.
 fn expect_refusal_unless_at_line_end(start: [u8]) {
   if start.ends_with("\n") { return }

@@ -134,6 +134,12 @@ heading = run("wear", "flaky.tch", "--table", "wear.csv").split("\n\n")[0].split
 assert heading[3] == f"Gaps      {len(edges) - 1}"
 assert [line.split()[:3] for line in heading[4:]] == [[a, "to", b] for a, b in zip(edges, edges[1:])]
 
+# A logger that writes false values in those empty rows gives the same summary, once they're ignored.
+codes = itertools.cycle([0, -999900, 3276700])
+write_block("false.csv", ((time, next(codes) if level is None else level) for time, level in rows))
+run("count", "false.csv", "--interval", "2h", "--ignore", "0", "--ignore", "-9999", "--ignore=32767", "-o", "false.tch")
+assert pathlib.Path("false.tch").read_bytes() == pathlib.Path("flaky.tch").read_bytes()
+
 # Those gaps fill the whole year, so `life` has no watched time.
 hours, minutes = divmod((times[-1] - times[0]) // datetime.timedelta(minutes=1), 60)
 _, history, closing = run("life", "flaky.tch", "--table", "wear.csv", "--limit", "1e9").split("\n\n")
