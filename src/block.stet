@@ -24,6 +24,11 @@ pub unique type Reader {
 }
   claim summarizes(@summary, @series)
 
+  // No temperature that's counted is a false value.
+  claim every row in @series {
+    every value in @ignored { row.temperature != value }
+  }
+
 pub fn Reader.new(interval: Interval, ignored: List<FalseValue>) -> Reader {
   claim result.interval == interval and result.ignored == ignored and result.series == []
 
@@ -107,6 +112,19 @@ fn Reader.add_row(edit self) {
     @summary is some(so_far)
       and so_far.period.last == moment
       and if text_in(@rows, "celsius") == "" { so_far.period.has_gap_over(moment, moment) }
+  }
+
+  // An ignored reading changes no swing, isn't under Readings and is in a gap. Any other counts.
+  claim if succeeds and reading_in(@rows) is some(reading) {
+    @summary is some(now)
+      and if any value in @ignored { value == reading } {
+        now.tally == (old @summary?.tally else rainflow.Tally())
+          and now.period.readings == (old @summary?.period.readings else 0)
+          and now.period.has_gap_over(now.period.last, now.period.last)
+      } else {
+        now.tally.unpaired.last() == reading
+          and now.period.readings == (old @summary?.period.readings else 0) + 1
+      }
   }
 
   // Only a blank row leaves the summary without the row's sensor.

@@ -13,6 +13,8 @@ spec fn text_in(rows: csv.LineReader, column: Str) -> Str? {
   text.trim()
 }
 
+spec fn reading_in(rows: csv.LineReader) -> Celsius? { parse_celsius(try text_in(rows, "celsius")) }
+
 spec fn is_header(names: [Text]) -> Bool {
   opaque
 
