@@ -1,10 +1,7 @@
 # Notes
 
 ## Open questions
-- Is a reading that `--ignore` leaves out a missed one? The ticket's cases only have such readings
-  where the interval leaves a gap anyway. `count` treats one as an empty row, so it's in a gap
-  whatever the interval, and the period includes it. Dropping the row would hide that the pipe
-  wasn't watched, against rule 4. But a logger that often writes a false value gets many gaps.
+None.
 
 ## Rules that must always hold
 1. Joining consecutive summaries gives exactly the counts, unpaired points and gaps of one run over
