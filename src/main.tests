@@ -1404,3 +1404,73 @@ test "whatever the wears, no row is negative or changed by a later one, and they
     expect sum.is_near(expected, expected * 1e-9 + 1e-308)
   })
 }
+
+// January swings every day, and February's sensor dies after its first reading.
+const troubled: [(Str, [u8])] = [
+  (
+    "jan.csv",
+    """
+      sensor,time,celsius
+      HP-7,2026-01-22T23:00:00Z,20
+      HP-7,2026-01-23T23:00:00Z,540
+      HP-7,2026-01-24T23:00:00Z,20
+      HP-7,2026-01-25T23:00:00Z,540
+      HP-7,2026-01-26T23:00:00Z,20
+      HP-7,2026-01-27T23:00:00Z,540
+      HP-7,2026-01-28T23:00:00Z,20
+      HP-7,2026-01-29T23:00:00Z,540
+      HP-7,2026-01-30T23:00:00Z,20
+      HP-7,2026-01-31T23:00:00Z,540
+
+      """,
+  ),
+  (
+    "feb.csv",
+    """
+      sensor,time,celsius
+      HP-7,2026-02-01T00:00:00Z,540
+      HP-7,2026-02-15T00:00:00Z,
+      HP-7,2026-02-28T23:00:00Z,
+
+      """,
+  ),
+  ("wear.csv", "up_to,wear\n10,0\n100,1e-6\n600,0.001\n"),
+]
+
+fn with_troubled(scene: fn()) {
+  scenarios.run(main, autostart: false, files: troubled, () => {
+    for month in ["jan", "feb"] {
+      expect run_command("count {month}.csv --interval 24h -o {month}.tch") == CommandResult {}
+    }
+
+    scene()
+  })
+}
+
+test "one watched hour in a month gives no rate, but nine watched days do" with scenarios {
+  (option, per_year, days_left) = each(
+    (" --last 1", "unknown", "unknown"),
+    ("", "0.1816589862, since 2026-01-22T23:00:00Z", "1972, until 2031-07-24"),
+  )
+
+  with_troubled(() => {
+    expect run_command("life jan.tch feb.tch --table wear.csv{option}") == printed("""
+      Sensor    HP-7
+      Period    2026-01-22T23:00:00Z to 2026-02-28T23:00:00Z
+      Readings  11
+      Gaps      1
+
+                     Up to   In gaps   Added   Total
+      2026-01-31T23:00:00Z        0s  0.0045  0.0045
+      2026-02-28T23:00:00Z  671h0m0s       0  0.0045
+
+      Wear before     0
+      Total wear      0.0045, plus any in the gaps
+      Likely in gaps  0.01391474654
+      Wear per year   {per_year}
+      Limit           1
+      Days left       {days_left}
+
+      """)
+  })
+}
