@@ -44,6 +44,14 @@ fn days_left(spent: F64, rate: Rate?, limit: Limit) -> DaysLeft {
 // The rate is that of the last `recent` rows.
 pub fn Forecast.new(rows: [Row], recent: Size, limit: Limit) -> Forecast {
   require 0 < recent <= rows.size
+  spec in_gaps = rows[rows.size - recent..].sum(row => row.in_gaps)
+  spec watched = rows[rows.size - recent..].sum(row => row.up_to - row.from - row.in_gaps)
+
+  // There's a rate if its rows were watched for 7 days, or for half of their time, and only then.
+  claim (result.rate is not none) == (watched >= 168h or (watched != 0s and watched >= in_gaps))
+
+  // No days left are forecast from rows that are mostly gaps and have under 7 watched days.
+  claim if in_gaps > watched and watched < 168h { result.days_left is :used_up | :unknown }
 
   likely_in_gaps = wear_over(rows.sum(row => row.in_gaps), rows)
   latest = rows.last_items(recent)

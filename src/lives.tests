@@ -58,6 +58,12 @@ fn per_microsecond(rows: [Row]) -> F64? {
   }
 }
 
+// Whether these rows have under 7 days of watched time, and are mostly gaps.
+fn are_thin(rows: [Row]) -> Bool {
+  (span, in_gaps) = (rows[rows.size - 1].up_to - rows[0].from, rows.sum(row => row.in_gaps))
+  span - in_gaps < 24h * 7 and in_gaps * 2 > span
+}
+
 // The sum is the last row's total plus the likely wear, and `spent` is that to ten digits.
 fn Case.days_left(self, last: Row, likely: F64, spent: F64, rate: F64?) -> List<Text> {
   if spent >= F64(@limit()) { return ["none"] }
@@ -76,7 +82,7 @@ fn Case.closing(self, rows: [Row]) -> List<(Text, List<Text>)> {
   warning = if logs.gaps_of(@lines(rows.size)).is_empty() { "" } else { ", plus any in the gaps" }
   likely = per_microsecond(rows).map(rate => rate * F64(rows.sum(row => row.in_gaps).micros()))
   recent = rows.last_items(@plan.last else rows.size)
-  rate = per_microsecond(recent)
+  rate = if are_thin(recent) { none } else { per_microsecond(recent) }
   per_year = rate.map(amount => {
     @wear_texts(amount * 365.0 * 86_400e6).map(text => "{text}, since {time_text(recent[0].from)}")
   })

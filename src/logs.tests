@@ -11,7 +11,8 @@ type Thousandths = Int where -273_150 <= it <= 5_000_000
 
 pub type Heat = degrees(Level) | thousandths(Thousandths)
 
-// The minutes since the row before. With this interval, a row may be early, on time or late.
+// The ticks since the row before, which are usually minutes. With this interval, a row may be
+// early, on time or late.
 type Wait = Int where 1 <= it <= 3
 const usual_interval = 2m
 
@@ -34,10 +35,10 @@ pub data Line {
 }
 
 // The steps' lines, cut into consecutive blocks.
-pub fn blocks_of(steps: [Step]) -> List<List<Line>> {
+pub fn blocks_of(steps: [Step], tick: Duration = 1m) -> List<List<Line>> {
   var blocks = List<List<Line>>(), now = Moment.epoch()
   for step in steps {
-    now += 1m * step.wait + 1us * step.jitter
+    now += tick * step.wait + 1us * step.jitter
     if step.starts_block or blocks.is_empty() { blocks.push([]) }
     blocks[blocks.size - 1].push(Line { time: now, zone: step.zone, heat: step.heat })
   }

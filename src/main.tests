@@ -1337,10 +1337,10 @@ test "a date is given up to 36500 days ahead, even after the year 9999" with sce
 }
 
 // Counts each block with an interval of its own, and returns the blocks with those intervals.
-fn count_blocks(steps: [logs.Step]) -> List<List<logs.Line>> {
-  var blocks = logs.blocks_of(steps)
+fn count_blocks(steps: [logs.Step], tick: Duration = 1m) -> List<List<logs.Line>> {
+  var blocks = logs.blocks_of(steps, tick)
   for at, edit lines in blocks {
-    interval = sim.one_of([1m, 2m, 3m])
+    interval = tick * sim.one_of([1, 2, 3])
     for edit line in lines { line.interval = interval }
     expect count_lines("block{at}", lines) == CommandResult {}
   }
@@ -1361,8 +1361,10 @@ test "life prints what the planners' rules give, or refuses as wear does" (
   table_plan: wear_tables.Plan,
   plan: lives.Plan,
 ) with scenarios {
+  // With ticks of a day, the watched time falls on both sides of 7 days.
+  tick = each(1m, 24h)
   scenarios.run(main, autostart: false, () => {
-    blocks = count_blocks([first] + later)
+    blocks = count_blocks([first] + later, tick)
     lines = blocks.flat_map(block_lines => block_lines)
     case = lives.Case { blocks, weights: wear_tables.table_for(lines, table_plan).rising(), plan }
     write_file("wear.csv", case.weights.csv())
