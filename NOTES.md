@@ -23,6 +23,7 @@ None.
 13. All time in gaps is in exactly one row of `life`, and never counts as watched.
 14. An ignored reading never makes or changes a swing, and every other reading still counts.
 15. Without `--ignore`, `count` ignores no reading.
+16. No days left are forecast from rows that are mostly gaps and have under 7 watched days.
 
 ## Other rules
 - A period runs from its first row to its last, empty or not.

@@ -13,7 +13,8 @@ pub type DaysLeft = used_up | unknown | days(Int) | beyond_horizon
 // The wear per day of watched time.
 pub data Rate { per_day: F64, since: Moment }
 
-// The likely wear and the rate are none if their rows have no watched time.
+// The likely wear and the rate are none if their rows have no watched time, and the rate is also
+// none if its rows are thin.
 pub data Forecast { likely_in_gaps: F64?, rate: Rate?, limit: Limit, days_left: DaysLeft }
 
 // The wear that these rows would add over this span, at their rate while they were watched.
@@ -21,6 +22,12 @@ fn wear_over(span: Duration, rows: [Row]) -> F64? {
   watched = rows.sum(row => row.watched())
   if watched == 0s { return none }
   rows.sum(row => row.added) * (F64(span.micros()) / F64(watched.micros()))
+}
+
+// Whether too little of these rows was watched to take a rate from them.
+fn are_thin(rows: [Row]) -> Bool {
+  watched = rows.sum(row => row.watched())
+  watched < 24h * 7 and rows.sum(row => row.in_gaps) > watched
 }
 
 // Leaves out the rounding of floats, which could otherwise cost a whole day.
@@ -55,7 +62,8 @@ pub fn Forecast.new(rows: [Row], recent: Size, limit: Limit) -> Forecast {
 
   likely_in_gaps = wear_over(rows.sum(row => row.in_gaps), rows)
   latest = rows.last_items(recent)
-  rate = wear_over(24h, latest).map(per_day => Rate { per_day, since: latest[0].from })
+  daily_wear = if are_thin(latest) { none } else { wear_over(24h, latest) }
+  rate = daily_wear.map(per_day => Rate { per_day, since: latest[0].from })
   spent = rows[rows.size - 1].total + (likely_in_gaps else 0.0)
   Forecast { likely_in_gaps, rate, limit, days_left: days_left(spent, rate, limit) }
 }

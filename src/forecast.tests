@@ -32,3 +32,29 @@ test "only whole days are compared with the horizon" {
   expect at_rate(0.0, 1.0, limit: 36_501.0) == :beyond_horizon
   expect at_rate(0.0, each(0.0, 5e-324), limit: 1e280) == :beyond_horizon
 }
+
+fn row_of(watched: Duration, in_gaps: Duration, total: F64 = 0.5) -> Row {
+  Row {
+    from: Moment.epoch(),
+    up_to: Moment.epoch() + watched + in_gaps,
+    in_gaps,
+    added: 1e-9,
+    total,
+  }
+}
+
+fn has_rate(watched: Duration, in_gaps: Duration) -> Bool {
+  Forecast([row_of(watched, in_gaps)], 1, 1.0).rate is not none
+}
+
+test "exactly 7 watched days give a rate, and so does exactly half the time" {
+  expect has_rate(168h, 9000h) and not has_rate(168h - 1us, 9000h)
+  expect has_rate(1h, 1h) and not has_rate(1h, 1h + 1us)
+  expect has_rate(1us, 0s) and not has_rate(0s, 0s)
+}
+
+test "thin rows still give a likely wear, and can still use up a pipe" {
+  (total, expected) = each((0.5, DaysLeft.unknown), (1.0 - 2e-9, DaysLeft.used_up))
+  outlook = Forecast([row_of(1h, 2h, total)], 1, 1.0)
+  expect outlook.likely_in_gaps == 2e-9 and outlook.rate is none and outlook.days_left == expected
+}
