@@ -1476,3 +1476,27 @@ test "one watched hour in a month gives no rate, but nine watched days do" with 
       """)
   })
 }
+
+fn warned(warnings: [Text]) -> CommandResult {
+  CommandResult { stderr: warnings.map(warning => "cycles: warning: {warning}\n").join("") }
+}
+
+const steady_march = """
+  sensor,time,celsius
+  HP-7,2026-03-01T00:00:00Z,300
+  HP-7,2026-03-01T06:00:00Z,540
+  HP-7,2026-03-01T12:00:00Z,540.0
+  HP-7,2026-03-01T18:00:00Z,540.004
+  HP-7,2026-03-02T00:00:00Z,300
+
+  """
+
+const frozen_march = "mar.csv: the logger may be frozen, since it read 540.00 °C"
+  + " from 2026-03-01T06:00:00Z to 2026-03-01T18:00:00Z"
+
+test "12 hours of one temperature get a warning, and still count as watched" with scenarios {
+  scenarios.run(main, autostart: false, files: [("mar.csv", steady_march)], () => {
+    expect run_command("count mar.csv --interval 6h -o mar.tch") == warned([frozen_march])
+    expect run_command("show mar.tch").stdout.contains("\nReadings  5\nGaps      0\n")
+  })
+}
