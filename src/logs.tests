@@ -197,3 +197,29 @@ pub fn contents_of(lines: [Line]) -> Text {
   unpaired = if points.is_empty() { "none" } else { points.join(" ") }
   "{heading_of(lines)}\n\n{right_aligned(rows)}\nUnpaired °C  {unpaired}\n"
 }
+
+// A block's longest run of one temperature, or the earliest on a tie, as its first and last line.
+fn longest_run(lines: [Line]) -> (Line, Line)? {
+  gaps = gaps_of(lines)
+  var best: (Line, Line)? = none
+  for at, first in lines {
+    heat = first.heat else continue
+    for last in lines[at..] {
+      if last.heat.map(other => hundredths_of(other)) != hundredths_of(heat) { break }
+      if gaps.any(((from, to)) => first.time <= from and to <= last.time) { break }
+      if best is some((start, end)) and end.time - start.time >= last.time - first.time { continue }
+      best = (first, last)
+    }
+  }
+
+  best
+}
+
+// What `count` warns of for this block, if anything.
+pub fn warnings_of(name: Str, lines: [Line]) -> List<Text> {
+  (first, last) = longest_run(lines) else return []
+  if last.time - first.time < 12h { return [] }
+  degrees = decimal_text(hundredths_of(first.heat else panic("a run has readings")), 2)
+  times = "from {time_text(first.time)} to {time_text(last.time)}"
+  ["{name}: the logger may be frozen, since it read {degrees} °C {times}"]
+}

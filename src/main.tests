@@ -1342,7 +1342,7 @@ fn count_blocks(steps: [logs.Step], tick: Duration = 1m) -> List<List<logs.Line>
   for at, edit lines in blocks {
     interval = tick * sim.one_of([1, 2, 3])
     for edit line in lines { line.interval = interval }
-    expect count_lines("block{at}", lines) == CommandResult {}
+    expect count_lines("block{at}", lines) == warned(logs.warnings_of("block{at}.csv", lines))
   }
 
   blocks
@@ -1498,5 +1498,41 @@ test "12 hours of one temperature get a warning, and still count as watched" wit
   scenarios.run(main, autostart: false, files: [("mar.csv", steady_march)], () => {
     expect run_command("count mar.csv --interval 6h -o mar.tch") == warned([frozen_march])
     expect run_command("show mar.tch").stdout.contains("\nReadings  5\nGaps      0\n")
+  })
+}
+
+// Makes most of these steps' readings round to 540.00 °C, or only just miss it.
+fn steadied(steps: [logs.Step]) -> List<logs.Step> {
+  steps.map(step => logs.Step {
+    ..step,
+    heat: if Sim.below(5) == 0 { step.heat } else { :thousandths(539_994 + Sim.below(13)) },
+    starts_block: step.starts_block and Sim.below(3) == 0,
+  })
+}
+
+test "count warns of each block's longest run, in the order given, and saves the same" (
+  first: logs.Step,
+  later: List<logs.Step>,
+  layout: logs.Layout,
+) with scenarios {
+  // With ticks of 4 hours, a run may last just 12 hours, or a microsecond more or less.
+  interval = sim.one_of([8h, 12h, 24h])
+  blocks = logs.blocks_of(steadied([first] + later), 4h)
+    .map(lines => lines.map(line => logs.Line { ..line, interval }))
+  ignored = sim.one_of([0, 53_999, 54_000, 54_001])
+  scenarios.run(main, autostart: false, () => {
+    var given = List<(Text, List<logs.Line>)>()
+    for at, lines in blocks {
+      write_file("block{at}.csv", logs.csv_of(lines, layout))
+      given.insert(Sim.below(at + 1), ("block{at}.csv", logs.ignoring(lines, [ignored])))
+    }
+
+    names = given.map(((name, _)) => name).join(" ")
+    options = "--interval {interval} --ignore {logs.decimal_text(ignored, 2)}"
+    expect run_command("count {names} {options} -o out")
+      == warned(given.flat_map(((name, lines)) => logs.warnings_of(name, lines)))
+
+    kept = logs.ignoring(blocks.flat_map(lines => lines), [ignored])
+    expect run_command("show out") == printed(logs.contents_of(kept))
   })
 }
