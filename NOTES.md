@@ -24,6 +24,7 @@ None.
 14. An ignored reading never makes or changes a swing, and every other reading still counts.
 15. Without `--ignore`, `count` ignores no reading.
 16. No days left are forecast from rows that are mostly gaps and have under 7 watched days.
+17. A warning never changes what `count` saves.
 
 ## Other rules
 - A period runs from its first row to its last, empty or not.
@@ -52,6 +53,8 @@ None.
 - Two periods overlap if they share even one instant. A period includes its gaps, so a late month
   can't be joined into a year that already spans it. Join the months again instead.
 - A block with a header and no rows adds nothing, but `count` needs at least one row.
+- An empty row, an ignored reading and a late one each end a run, since each makes a gap. A blank
+  row doesn't. Only `count` warns of a run, and a summary doesn't record it.
 - Summaries from the first version still read, join and show. They hold no empty rows, so their
   periods run from reading to reading. That version refuses the summaries that this one writes.
 - Times are kept to the microsecond, and shown in UTC.

@@ -6,6 +6,7 @@ import decimal
 import time
 import ./period { Interval, Row }
 import ./rainflow { Celsius, Temperature }
+import ./runs { Runs }
 import ./summary { Sensor, Summary }
 
 pub data BadLine { line: Int, message: Text }
@@ -19,6 +20,7 @@ pub unique type Reader {
   pub readonly ignored: List<FalseValue>,
   rows: csv.LineReader,
   summary: Summary? = none,
+  pub readonly runs: Runs = Runs(),
   // The rows so far, which only the claims see.
   pub readonly series: ProofOnly<List<Row>> = proof_only([]),
 }
@@ -145,6 +147,7 @@ fn Reader.add_row(edit self) {
     @summary = Summary(name, row)
   }
 
+  @runs.add(row)
   @series = proof_only(@series + [row])
 }
 

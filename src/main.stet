@@ -9,6 +9,7 @@ import ./joining { Part }
 import ./life
 import ./period { Interval }
 import ./report
+import ./runs { Run }
 import ./summary { Summary }
 import ./summary_file
 import ./wear
@@ -112,7 +113,10 @@ fn content_of(line: [u8], is_first: Bool) -> [u8] {
 const no_line_ending = "it has no line ending, so the file may be cut short."
   + " If the file is whole, adding one will do"
 
-fn read_block(file: cli.File, interval: Interval, ignored: List<block.FalseValue>) -> Summary? {
+// The summary is none if the block has no rows, and the run is none if it has no readings.
+data Block { summary: Summary?, longest_run: Run? }
+
+fn read_block(file: cli.File, interval: Interval, ignored: List<block.FalseValue>) -> Block {
   // A bad line is never skipped, and the block's summary is the reader's, with these options.
   claim before block.Reader.add_line(reader, _) {
     reader.interval == interval and reader.ignored == ignored
@@ -121,7 +125,7 @@ fn read_block(file: cli.File, interval: Interval, ignored: List<block.FalseValue
   claim if succeeds {
     block.Reader.add_line never failed
       and last block.Reader.finish returned found
-      and identical(found, result)
+      and identical(found, result.summary)
   }
 
   // This file is read to its end, so a read that fails can't leave part of a block.
@@ -166,7 +170,8 @@ fn read_block(file: cli.File, interval: Interval, ignored: List<block.FalseValue
       fail block.BadLine { line: number, message: no_line_ending }
     }
 
-    reader.finish()
+    longest_run = reader.runs.longest
+    Block { summary: reader.finish(), longest_run }
   } catch block.BadLine(bad) {
     fail Refused { message: "{file.text()}: line {bad.line}: {bad.message}" }
   }
@@ -188,6 +193,8 @@ fn load(file: cli.File) -> Summary {
 
 fn save(summary: Summary, file: cli.File) { io.save_new(file.path(), summary_file.encode(summary)) }
 
+fn warn(message: Str) { Log.line("cycles: warning: {system.unquoted_line(message)}") }
+
 fn count(files: Files, options: Count) {
   // No block is left out of the join.
   claim before joining.join(parts) {
@@ -196,7 +203,7 @@ fn count(files: Files, options: Count) {
         identical(source, file)
           and interval == options.interval
           and ignored == options.ignore
-          and if found is some(summary) {
+          and if found.summary is some(summary) {
             any part in parts { identical(part.summary, summary) }
           }
       }
@@ -208,15 +215,18 @@ fn count(files: Files, options: Count) {
     any io.save_new(path, _, _) returned _ { path == options.out.path() }
   }
 
-  var parts = List<Part>()
+  var parts = List<Part>(), warnings = List<Text>()
   for file in files {
-    if read_block(file, options.interval, options.ignore) is some(summary) {
-      parts.push(Part { name: file.text(), summary })
+    found = read_block(file, options.interval, options.ignore)
+    if found.summary is some(summary) { parts.push(Part { name: file.text(), summary }) }
+    if found.longest_run is some(longest) and longest.may_be_frozen() {
+      warnings.push("{file.text()}: {report.frozen(longest)}")
     }
   }
 
   if parts.is_empty() { fail Refused { message: "there are no readings" } }
   save(joining.join(parts), options.out)
+  for warning in warnings { warn(warning) }
 }
 
 fn join(files: Files, options: Join) {

@@ -1536,3 +1536,17 @@ test "count warns of each block's longest run, in the order given, and saves the
     expect run_command("show out") == printed(logs.contents_of(kept))
   })
 }
+
+test "a count that fails gives no warning" with scenarios {
+  with_troubled(() => {
+    write_file("mar.csv", steady_march)
+    write_file("cut.csv", "sensor,time,celsius")
+    (arguments, refusal) = each(
+      ("cut.csv -o out", cut_short("cut.csv", 1)),
+      ("lost.csv -o out", failure(2, "lost.csv: no such file or folder")),
+      ("-o jan.tch", failure(2, "jan.tch: it already exists")),
+    )
+
+    expect run_command("count --interval 6h mar.csv {arguments}") == refusal
+  })
+}

@@ -5,6 +5,7 @@ import unicode
 import ./forecast { DaysLeft, Forecast }
 import ./joining { Conflict }
 import ./life
+import ./runs { Run }
 import ./summary { Summary }
 import ./wear { Usage }
 
@@ -127,4 +128,9 @@ pub fn conflict(found: Conflict) -> Text {
   }
 
   "{found.earlier.name} and {found.later.name} {reason}"
+}
+
+pub fn frozen(run: Run) -> Text {
+  times = "from {time_text(run.from)} to {time_text(run.to)}"
+  "the logger may be frozen, since it read {run.temperature} °C {times}"
 }
