@@ -1550,3 +1550,14 @@ test "a count that fails gives no warning" with scenarios {
     expect run_command("count --interval 6h mar.csv {arguments}") == refusal
   })
 }
+
+test "wear refuses a table that was cut in its last wear" with scenarios {
+  with_troubled(() => {
+    write_file("cut.csv", "up_to,wear\n10,0\n100,1e-6\n600,0.00")
+    expect run_command("wear jan.tch --table cut.csv")
+      == failure(1, "cut.csv: the wear falls at up_to 600.00, so a growing swing would undo wear")
+
+    write_file("whole.csv", "up_to,wear\n10,0\n100,1e-6\n600,0.001")
+    expect run_command("wear jan.tch --table whole.csv").stdout.ends_with(" 0.0045\n")
+  })
+}
