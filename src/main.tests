@@ -923,24 +923,38 @@ test "summaries with different intervals can be joined in any grouping and order
   })
 }
 
-test "wear shows each band's wear, the totals and the gaps, or names a swing that's off the table" (
+fn expect_same_verdict(arguments: Str) {
+  (of_wear, of_life) = (run_command("wear {arguments}"), run_command("life {arguments}"))
+  expect of_wear.exit_code == of_life.exit_code and of_wear.stderr == of_life.stderr
+}
+
+fn falling(name: Str, up_to: Str) -> CommandResult {
+  failure(1, "{name}: the wear falls at up_to {up_to}, so a growing swing would undo wear")
+}
+
+test "wear shows each band's wear, the totals and the gaps, or refuses the table as life does" (
   first: logs.Step,
   later: List<logs.Step>,
   plan: wear_tables.Plan,
 ) with scenarios {
   lines = logs.blocks_of([first] + later).flat_map(block_lines => block_lines)
-  weights = wear_tables.table_for(lines, plan)
+  drawn = wear_tables.table_for(lines, plan)
+  weights = each(drawn, drawn.rising())
   scenarios.run(main, autostart: false, () => {
     expect count_lines("run", lines) == CommandResult {}
     write_file("wear.csv", weights.csv())
     outcome = run_command("wear run.tch --table wear.csv")
     refusals = weights.uncovered(lines)
       .map(swing => failure(1, "wear.csv: no row covers a swing of {swing} °C"))
-    if refusals.is_empty() {
-      expect outcome == printed(weights.report_on(lines))
-    } else {
+    if not refusals.is_empty() {
       expect refusals.has(outcome)
+    } else if weights.first_fall() is some(up_to) {
+      expect outcome == falling("wear.csv", up_to)
+    } else {
+      expect outcome == printed(weights.report_on(lines))
     }
+
+    expect_same_verdict("run.tch --table wear.csv")
   })
 }
 
@@ -1554,10 +1568,19 @@ test "a count that fails gives no warning" with scenarios {
 test "wear refuses a table that was cut in its last wear" with scenarios {
   with_troubled(() => {
     write_file("cut.csv", "up_to,wear\n10,0\n100,1e-6\n600,0.00")
-    expect run_command("wear jan.tch --table cut.csv")
-      == failure(1, "cut.csv: the wear falls at up_to 600.00, so a growing swing would undo wear")
+    expect run_command("wear jan.tch --table cut.csv") == falling("cut.csv", "600.00")
 
     write_file("whole.csv", "up_to,wear\n10,0\n100,1e-6\n600,0.001")
     expect run_command("wear jan.tch --table whole.csv").stdout.ends_with(" 0.0045\n")
+  })
+}
+
+test "wherever a table is cut, wear and life both take it or both refuse it" with scenarios {
+  whole = "up_to,wear\r\n10,0\r\n100,1e-6\r\n530,\"0.001\"\r\n600,0.0025\r\n"
+  with_troubled(() => {
+    for size in 0..=whole.size {
+      write_file("cut.csv", whole.bytes[..size])
+      expect_same_verdict("jan.tch --table cut.csv")
+    }
   })
 }

@@ -55,6 +55,8 @@ fn total_text(total: F64, summary: Summary) -> Text {
 }
 
 pub fn wear_by_band(summary: Summary, usages: [Usage]) -> Text {
+  proved require wear.never_falls(usages)
+
   var bands: List<List<Text>> = [["Up to °C", "Cycles", "Unfinished", "Wear"]]
   var of_cycles = 0.0, of_unfinished = 0.0
   for usage in usages {

@@ -222,7 +222,15 @@ pub fn Usage.unfinished_wear(self) -> F64 {
   F64(@unfinished) / 2.0 * @band.wear
 }
 
+// Whether no band's cycle wears less than one in the band before it.
+pub spec fn never_falls(usages: [Usage]) -> Bool {
+  every at in 1..usages.size { usages[at - 1].band.wear <= usages[at].band.wear }
+}
+
 pub fn total(usages: [Usage]) -> F64 {
+  // No total comes from a table whose wear falls, which may have been cut short.
+  proved require never_falls(usages)
+
   usages.sum(usage => usage.cycle_wear()) + usages.sum(usage => usage.unfinished_wear())
 }
 

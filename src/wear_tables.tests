@@ -51,6 +51,15 @@ pub fn Table.rising(self) -> Table {
   Table { ..self, bands: List.filled_by(units.size, at => Band { ..@bands[at], units: units[at] }) }
 }
 
+// The `up_to` of the first band that wears less than the one before it.
+pub fn Table.first_fall(self) -> Text? {
+  for at in 1..@bands.size {
+    if @bands[at].units < @bands[at - 1].units { return decimal_text(@bands[at].up_to, 2) }
+  }
+
+  none
+}
+
 pub fn Table.csv(self) -> Text {
   rows = @bands.map(band => "{decimal_text(band.up_to, 2)},{band.units}e{@exponent}\n")
   "up_to,wear\n{rows.join("")}"
