@@ -25,6 +25,7 @@ None.
 15. Without `--ignore`, `count` ignores no reading.
 16. No days left are forecast from rows that are mostly gaps and have under 7 watched days.
 17. A warning never changes what `count` saves.
+18. `wear` and `life` refuse the same tables for the same summary.
 
 ## Other rules
 - A period runs from its first row to its last, empty or not.
@@ -66,7 +67,7 @@ None.
 - A wear table's `up_to` may have at most two decimals.
 - A row's `Added` keeps its precision however large the total is.
 - `life` refuses what `join` would, then what `wear` would of that join, with the same message and
-  exit code. Only then does it refuse a table whose wear falls, at the first row where it does.
+  exit code. A table whose wear falls is refused last, at the first row where it does.
 - `--before` is from 0 to 1e280, and `--limit` is above 0 and at most 1e280. `--last` is any whole
   number from 1, however large.
 - `Days left` takes the total plus the likely wear to ten significant digits before it's compared

@@ -266,8 +266,13 @@ fn with_table<T: Owned>(
 
 fn print_wear(file: cli.File, options: Wear) {
   summary = load(file)
-  usages = with_table(options.table, weights => weights.weigh(summary.tally))
-  io.write_stdout(report.wear_by_band(summary, usages))
+  text = with_table(options.table, weights => {
+    usages = weights.weigh(summary.tally)
+    weights.check_no_fall()
+    report.wear_by_band(summary, usages)
+  })
+
+  io.write_stdout(text)
 }
 
 fn print_life(files: Files, options: Life) {

@@ -1229,19 +1229,20 @@ test "a growing swing is charged as it grows, however large the total is" with s
   })
 }
 
-test "life refuses a table whose wear falls, which wear still takes" with scenarios {
+test "wear and life refuse a table whose wear falls, after their other checks" with scenarios {
   with_quarter(() => {
     write_file("slip.csv", "up_to,wear\n50,0\n150,0.00002\n300,0.0002\n600,0.0001\n")
     expect run_command("life {each("jan.tch mar.tch", "feb.tch")} --table slip.csv")
       == failure(1, "slip.csv: the wear falls at up_to 600.00, so a growing swing would undo wear")
-    expect run_command("wear jan.tch --table slip.csv").exit_code == 0
+    expect run_command("wear jan.tch --table slip.csv") == falling("slip.csv", "600.00")
 
     write_file("short.csv", "up_to,wear\n50,2\n500,1\n")
-    expect run_command("life jan.tch --table short.csv")
+    expect run_command("{each("wear", "life")} jan.tch --table short.csv")
       == failure(1, "short.csv: no row covers a swing of 520.00 °C")
 
     write_file("level.csv", "up_to,wear\n10,0\n50,-0\n300,0.5\n600,0.5\n")
     expect life_rows("jan.tch --table level.csv") == [["2026-01-31T00:00:00Z", "0s", "1", "1"]]
+    expect run_command("wear jan.tch --table level.csv").stdout.ends_with(" 1\n")
   })
 }
 

@@ -249,19 +249,27 @@ pub fn difference(high: NonNegative, low: NonNegative) -> NonNegative {
   )
 }
 
-// How much more a cycle wears in each band than in the band before it.
-pub fn Table.rises(self) -> List<NonNegative> {
+// This isn't part of `parse`, since a swing beyond the table is reported first.
+pub fn Table.check_no_fall(self) {
   // A table is refused if its wear falls from one row to the next, and only then.
   claim succeeds == every at in 1..@bands.size { @bands[at - 1].wear <= @bands[at].wear }
 
-  var rises = List<NonNegative>(), below: Weight = 0.0
-  for band in @bands {
-    if band.wear < below {
+  for at in 1..@bands.size {
+    if @bands[at].wear < @bands[at - 1].wear {
       fail BadTable {
-        message: "the wear falls at up_to {band.up_to}, so a growing swing would undo wear",
+        message: "the wear falls at up_to {@bands[at].up_to}, so a growing swing would undo wear",
       }
     }
+  }
+}
 
+// How much more a cycle wears in each band than in the band before it.
+pub fn Table.rises(self) -> List<NonNegative> {
+  claim succeeds == every at in 1..@bands.size { @bands[at - 1].wear <= @bands[at].wear }
+
+  @check_no_fall()
+  var rises = List<NonNegative>(), below: Weight = 0.0
+  for band in @bands {
     rises.push(difference(band.wear, below))
     below = band.wear
   }
