@@ -292,8 +292,7 @@ test "a bad block is refused, and nothing is saved" with scenarios {
     write_file("empty.csv", "sensor,time,celsius\n")
     expect run_command("count hot.csv --interval 1h -o out")
       == failure(1, "hot.csv: line 3: expected a temperature from -273.15 to 5000")
-    expect run_command("count empty.csv --interval 1h -o out")
-      == failure(1, "there are no readings")
+    expect run_command("count empty.csv --interval 1h -o out") == failure(1, "there are no rows")
     expect run_command("count lost.csv --interval 1h -o out")
       == failure(2, "lost.csv: no such file or folder")
     expect run_command("count jan.csv --interval 0s -o out").exit_code == 2
@@ -1583,5 +1582,19 @@ test "wherever a table is cut, wear and life both take it or both refuse it" wit
       write_file("cut.csv", whole.bytes[..size])
       expect_same_verdict("jan.tch --table cut.csv")
     }
+  })
+}
+
+fn no_rows(name: Str) -> Text { "{name}: it has no rows, so it adds nothing" }
+
+test "a block with no rows gets a warning, and can't be counted alone" with scenarios {
+  with_troubled(() => {
+    write_file("export.csv", "sensor,time,celsius\n\n")
+    expect run_command("count jan.csv export.csv --interval 24h -o both.tch")
+      == warned([no_rows("export.csv")])
+    expect read_file_bytes("both.tch") == read_file_bytes("jan.tch")
+
+    expect run_command("count export.csv --interval 24h -o out") == failure(1, "there are no rows")
+    expect read_file_bytes("out") is none
   })
 }
