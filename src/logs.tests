@@ -217,6 +217,7 @@ fn longest_run(lines: [Line]) -> (Line, Line)? {
 
 // What `count` warns of for this block, if anything.
 pub fn warnings_of(name: Str, lines: [Line]) -> List<Text> {
+  if lines.is_empty() { return ["{name}: it has no rows, so it adds nothing"] }
   (first, last) = longest_run(lines) else return []
   if last.time - first.time < 12h { return [] }
   degrees = decimal_text(hundredths_of(first.heat else panic("a run has readings")), 2)

@@ -1524,7 +1524,7 @@ fn steadied(steps: [logs.Step]) -> List<logs.Step> {
   })
 }
 
-test "count warns of each block's longest run, in the order given, and saves the same" (
+test "count warns of each frozen or rowless block, in the order given, and saves the same" (
   first: logs.Step,
   later: List<logs.Step>,
   layout: logs.Layout,
@@ -1541,6 +1541,12 @@ test "count warns of each block's longest run, in the order given, and saves the
       given.insert(Sim.below(at + 1), ("block{at}.csv", logs.ignoring(lines, [ignored])))
     }
 
+    for at in 0..Sim.below(3) {
+      blank_rows = sim.one_of(["", "\n", ",,\r\n", " , ,\"\"\n\n"])
+      write_file("export{at}.csv", "sensor,time,celsius\n{blank_rows}")
+      given.insert(Sim.below(given.size + 1), ("export{at}.csv", []))
+    }
+
     names = given.map(((name, _)) => name).join(" ")
     options = "--interval {interval} --ignore {logs.decimal_text(ignored, 2)}"
     expect run_command("count {names} {options} -o out")
@@ -1554,6 +1560,7 @@ test "count warns of each block's longest run, in the order given, and saves the
 test "a count that fails gives no warning" with scenarios {
   with_troubled(() => {
     write_file("mar.csv", steady_march)
+    write_file("export.csv", "sensor,time,celsius\n")
     write_file("cut.csv", "sensor,time,celsius")
     (arguments, refusal) = each(
       ("cut.csv -o out", cut_short("cut.csv", 1)),
@@ -1561,7 +1568,7 @@ test "a count that fails gives no warning" with scenarios {
       ("-o jan.tch", failure(2, "jan.tch: it already exists")),
     )
 
-    expect run_command("count --interval 6h mar.csv {arguments}") == refusal
+    expect run_command("count --interval 6h mar.csv export.csv {arguments}") == refusal
   })
 }
 
@@ -1585,13 +1592,11 @@ test "wherever a table is cut, wear and life both take it or both refuse it" wit
   })
 }
 
-fn no_rows(name: Str) -> Text { "{name}: it has no rows, so it adds nothing" }
-
 test "a block with no rows gets a warning, and can't be counted alone" with scenarios {
   with_troubled(() => {
     write_file("export.csv", "sensor,time,celsius\n\n")
     expect run_command("count jan.csv export.csv --interval 24h -o both.tch")
-      == warned([no_rows("export.csv")])
+      == warned(["export.csv: it has no rows, so it adds nothing"])
     expect read_file_bytes("both.tch") == read_file_bytes("jan.tch")
 
     expect run_command("count export.csv --interval 24h -o out") == failure(1, "there are no rows")
