@@ -53,7 +53,6 @@ None.
   repeats any other name exactly.
 - Two periods overlap if they share even one instant. A period includes its gaps, so a late month
   can't be joined into a year that already spans it. Join the months again instead.
-- A block with a header and no rows adds nothing, but `count` needs at least one row.
 - An empty row, an ignored reading and a late one each end a run, since each makes a gap. A blank
   row doesn't. Only `count` warns of a run, and a summary doesn't record it.
 - Summaries from the first version still read, join and show. They hold no empty rows, so their

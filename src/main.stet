@@ -218,13 +218,17 @@ fn count(files: Files, options: Count) {
   var parts = List<Part>(), warnings = List<Text>()
   for file in files {
     found = read_block(file, options.interval, options.ignore)
-    if found.summary is some(summary) { parts.push(Part { name: file.text(), summary }) }
+    match found.summary {
+      some(summary) => parts.push(Part { name: file.text(), summary })
+      none => warnings.push("{file.text()}: it has no rows, so it adds nothing")
+    }
+
     if found.longest_run is some(longest) and longest.may_be_frozen() {
       warnings.push("{file.text()}: {report.frozen(longest)}")
     }
   }
 
-  if parts.is_empty() { fail Refused { message: "there are no readings" } }
+  if parts.is_empty() { fail Refused { message: "there are no rows" } }
   save(joining.join(parts), options.out)
   for warning in warnings { warn(warning) }
 }
