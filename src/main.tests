@@ -1603,3 +1603,11 @@ test "a block with no rows gets a warning, and can't be counted alone" with scen
     expect read_file_bytes("out") is none
   })
 }
+
+test "a wear table whose header names wear twice is refused with the header's line" with scenarios {
+  with_troubled(() => {
+    write_file("header.csv", "up_to,wear,wear \n600,0.001,0.002\n")
+    expect run_command("{each("wear", "life")} jan.tch --table header.csv")
+      == failure(1, "header.csv: two columns have the same name, on line 1")
+  })
+}
