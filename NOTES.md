@@ -51,6 +51,9 @@ None.
 - A block's columns may be in any order, and others are ignored. Spaces around a column's name don't
   count, and a header that names `sensor`, `time` or `celsius` twice is refused. So is one that
   repeats any other name exactly.
+- A wear table whose header names `up_to` or `wear` twice, whatever spaces or tabs are around them,
+  is refused before any fault in its rows. In a table or a block, the refusal of a repeated name
+  gives the header's line, counting any blank lines above it.
 - Two periods overlap if they share even one instant. A period includes its gaps, so a late month
   can't be joined into a year that already spans it. Join the months again instead.
 - An empty row, an ignored reading and a late one each end a run, since each makes a gap. A blank

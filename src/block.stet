@@ -19,6 +19,7 @@ pub unique type Reader {
   pub readonly interval: Interval,
   pub readonly ignored: List<FalseValue>,
   rows: csv.LineReader,
+  header_line: Int? = none,
   summary: Summary? = none,
   pub readonly runs: Runs = Runs(),
   // The rows so far, which only the claims see.
@@ -70,6 +71,7 @@ pub fn Reader.add_line(edit self, line: [u8]) {
     fail bad_row(@rows, "a quote isn't closed on the line where it opens")
   }
 
+  if @header_line is none and not @rows.names.is_empty() { @header_line = @rows.line }
   match outcome {
     :row => @add_row()
     :need_input => {}
@@ -90,20 +92,20 @@ pub fn Reader.finish(take self) -> Summary? {
   // It's refused if its header is bad, and only then.
   claim succeeds == is_header(@rows.names)
 
-  check_header(@rows.names)
+  check_header(@rows.names, @header_line else 1)
   @summary
 }
 
 // Without this, an empty file or a single line of anything would pass as a block.
-fn check_header(names: [Text]) {
+fn check_header(names: [Text], line: Int) {
   claim succeeds == is_header(names)
 
   for column in ["sensor", "time", "celsius"] {
     match names.count(name => name.trim() == column) {
-      0 => fail BadLine { line: 1, message: "expected a header with sensor, time and celsius" }
+      0 => fail BadLine { line, message: "expected a header with sensor, time and celsius" }
       1 => {}
       // The CSV reader only finds those that have the same spaces around them.
-      else => fail BadLine { line: 1, message: "two columns have the same name" }
+      else => fail BadLine { line, message: "two columns have the same name" }
     }
   }
 }

@@ -43,8 +43,24 @@ fn check_quotes(text: Str) {
   }
 }
 
+// What `trim_cells` takes off a name.
+const padding = ascii_set(" \t")
+
+// If two names differ in the spaces around them, `csv.decode` only finds the repeat in a row, and
+// gives that row's line.
+fn check_header(text: Str) {
+  var rows = csv.reader(text, ',')
+  _ = rows.next() catch _ { return }  // The later checks report a malformed header.
+  for column in ["up_to", "wear"] {
+    if rows.row.count(name => name.trim_chars(padding) == column) > 1 {
+      fail BadTable { message: "two columns have the same name, on line {rows.line}" }
+    }
+  }
+}
+
 pub fn Table.parse(file: [u8]) -> Table {
   text = file.utf8() else fail BadTable { message: "it isn't UTF-8 text" }
+  check_header(text)
   check_quotes(text)
   bands = csv.decode<Band>(text, ',', csv.RecordOptions { trim_cells: true }) catch e {
     fail BadTable { message: "{e}" }

@@ -46,6 +46,7 @@ test problem_in {
   "up_to,wear\n10,1,5"     => "a row has a different number of cells than the header, on line 2"
   "up_to,wear\n10,"        => "wear: is empty, but must be a number, on line 2"
   "up_to,wear\n0,1"        => "up_to: must be more than zero, on line 2"
+  "up_to,wear,a,a \n1,1,," => "none"
   "size,wear\n10,1"        => "up_to: there's no column with this name (no field matches 'size'), on line 1"
 }
 
