@@ -27,6 +27,9 @@ pub unique type Reader {
 }
   claim summarizes(@summary, @series)
 
+  // The longest run is that of those rows, within the same limit on a list as `summarizes` has.
+  claim @series.size > 1 << 48 or @runs.are_runs_of(@series)
+
   // No temperature that's counted is a false value.
   claim every row in @series {
     every value in @ignored { row.temperature != value }

@@ -215,6 +215,9 @@ fn count(files: Files, options: Count) {
     any io.save_new(path, _, _) returned _ { path == options.out.path() }
   }
 
+  // There's no warning until the summary is saved.
+  claim before warn(_) { io.save_new returned _ }
+
   var parts = List<Part>(), warnings = List<Text>()
   for file in files {
     found = read_block(file, options.interval, options.ignore)

@@ -1,4 +1,6 @@
 // Finds a block's longest run of one temperature, which may be a frozen logger's.
+part runs_rules
+
 import ./period { Row }
 import ./rainflow { Temperature }
 
@@ -17,9 +19,20 @@ pub type Runs {
   pub readonly longest: Run? = none,
 }
 
-pub fn Runs.new() -> Runs { Runs {} }
+pub fn Runs.new() -> Runs {
+  claim result.are_runs_of([])
+
+  Runs {}
+}
 
 pub fn Runs.add(edit self, row: Row) {
+  claim every series: List<Row> {
+    if (old self).are_runs_of(series)
+        and (series.size == 0 or series[series.size - 1].time < row.time) {
+      @are_runs_of(series + [row])
+    }
+  }
+
   temperature = row.temperature else {
     @current = none
     return
