@@ -171,3 +171,25 @@ assert closing.splitlines()[2:] == [
     "Limit           1000000",
     f"Days left       {days_left}, until {days[-1] + datetime.timedelta(days=days_left)}",
 ]
+
+# The first year again, with a logger that's frozen all through February, beside a failed export.
+# The late readings break February into runs, and the longest one gets the warning.
+write_block("stuck.csv", ((time, 54001 if time.month == 2 else level) for time, level in readings))
+write_block("export.csv", [])
+february = [time for time in times if time.month == 2]
+breaks = [(a, b) for a, b in zip(february, february[1:]) if (b - a).seconds > 60]
+runs = zip([february[0], *(b for _, b in breaks)], [*(a for a, _ in breaks), february[-1]])
+first, last = max(runs, key=lambda ends: ends[1] - ends[0])
+command = [os.environ["PROGRAM"], "count", "stuck.csv", "export.csv", "--interval", "1m", "-o"]
+counted = subprocess.run([*command, "stuck.tch"], check=True, capture_output=True, encoding="utf-8")
+assert breaks and counted.stdout == "" and counted.stderr.splitlines() == [
+    "cycles: warning: stuck.csv: the logger may be frozen, since it read 540.01 °C"
+    f" from {first.isoformat()}Z to {last.isoformat()}Z",
+    "cycles: warning: export.csv: it has no rows, so it adds nothing",
+]
+
+# If nobody reads the warnings, it still succeeds and saves the same.
+unread, errors = os.pipe()
+os.close(unread)
+subprocess.run([*command, "unheard.tch"], check=True, stderr=errors)
+assert pathlib.Path("unheard.tch").read_bytes() == pathlib.Path("stuck.tch").read_bytes()
