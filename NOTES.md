@@ -1,7 +1,10 @@
 # Notes
 
 ## Open questions
-None.
+- Does rule 16 mean just the rows that `Wear per year` is taken from? `life` takes it so, as the
+  rule for that figure says. So if the last row is 2 watched days with no gap, and the row before it
+  is a dead month, `--last 1` gives days left, though the rows together would give `unknown`. Those
+  days still allow for `Likely in gaps`, which comes from all the rows.
 
 ## Rules that must always hold
 1. Joining consecutive summaries gives exactly the counts, unpaired points and gaps of one run over
@@ -52,8 +55,8 @@ None.
   count, and a header that names `sensor`, `time` or `celsius` twice is refused. So is one that
   repeats any other name exactly.
 - A wear table whose header names `up_to` or `wear` twice, whatever spaces or tabs are around them,
-  is refused before any fault in its rows. In a table or a block, the refusal of a repeated name
-  gives the header's line, counting any blank lines above it.
+  is refused for that before any other fault, unless it isn't UTF-8. In a table or a block, the
+  refusal of a repeated name gives the header's line, counting any blank lines above it.
 - Two periods overlap if they share even one instant. A period includes its gaps, so a late month
   can't be joined into a year that already spans it. Join the months again instead.
 - An empty row, an ignored reading and a late one each end a run, since each makes a gap. A blank

@@ -58,3 +58,8 @@ test "thin rows still give a likely wear, and can still use up a pipe" {
   outlook = Forecast([row_of(1h, 2h, total)], 1, 1.0)
   expect outlook.likely_in_gaps == 2e-9 and outlook.rate is none and outlook.days_left == expected
 }
+
+test "only the rows that the rate is taken from need enough watched time" {
+  rows = [row_of(0s, 720h), row_of(48h, 0s)]
+  expect Forecast(rows, 1, 1.0).rate is not none and Forecast(rows, 2, 1.0).rate is none
+}
