@@ -1,11 +1,5 @@
 # Notes
 
-## Open questions
-- Does rule 16 mean just the rows that `Wear per year` is taken from? `life` takes it so, as the
-  rule for that figure says. So if the last row is 2 watched days with no gap, and the row before it
-  is a dead month, `--last 1` gives days left, though the rows together would give `unknown`. Those
-  days still allow for `Likely in gaps`, which comes from all the rows.
-
 ## Rules that must always hold
 1. Joining consecutive summaries gives exactly the counts, unpaired points and gaps of one run over
    their rows.
@@ -16,19 +10,18 @@
 5. A summary reads back as it was written, and a damaged one is refused.
 6. A saved summary is never overwritten or left half written.
 7. Every swing is weighted once, by its own band of the wear table.
-8. Every row of a block is counted with its own time and temperature, or else the block is refused.
-   Only a blank row is skipped. A row whose reading is ignored is counted as an empty one.
+8. Each line below the header of a block or a wear table is a row of its own, or is blank, or else
+   the file is refused. A block's row is counted with its own time and temperature, unless
+   `--ignore` names its reading. It's then counted as an empty row, and never makes or changes a
+   swing.
 9. A block that's cut anywhere but at a line's end is refused.
-10. Each line below the header of a block or a wear table counts as a row of its own, or is blank,
-    or else the file is refused.
-11. In `life`, the rows' added wear sums to the wear of the joined summaries, and is never negative.
-12. Giving `life` a later summary too never changes an earlier row.
+10. A warning never changes what `count` saves.
+11. `wear` and `life` refuse the same tables for the same summary.
+12. In `life`, the rows' added wear sums to the wear of the joined summaries, and is never negative.
+    Giving it a later summary too never changes an earlier row.
 13. All time in gaps is in exactly one row of `life`, and never counts as watched.
-14. An ignored reading never makes or changes a swing, and every other reading still counts.
-15. Without `--ignore`, `count` ignores no reading.
-16. No days left are forecast from rows that are mostly gaps and have under 7 watched days.
-17. A warning never changes what `count` saves.
-18. `wear` and `life` refuse the same tables for the same summary.
+14. No days left are forecast if the rows that `Wear per year` is taken from are mostly gaps and
+    have under 7 watched days. Only those rows need enough watched time.
 
 ## Other rules
 - A period runs from its first row to its last, empty or not.
@@ -54,6 +47,8 @@
 - A block's columns may be in any order, and others are ignored. Spaces around a column's name don't
   count, and a header that names `sensor`, `time` or `celsius` twice is refused. So is one that
   repeats any other name exactly.
+- A block whose header lacks a column is refused on its first row's line, even if that row's cells
+  are empty, or on the header's line if there's no such row.
 - A wear table whose header names `up_to` or `wear` twice, whatever spaces or tabs are around them,
   is refused for that before any other fault, unless it isn't UTF-8. In a table or a block, the
   refusal of a repeated name gives the header's line, counting any blank lines above it.
