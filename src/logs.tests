@@ -46,6 +46,9 @@ pub fn blocks_of(steps: [Step], tick: Duration = 1m) -> List<List<Line>> {
   blocks
 }
 
+// The steps' lines, as one block.
+pub fn lines_of(steps: [Step]) -> List<Line> { blocks_of(steps).flat_map(lines => lines) }
+
 pub fn time_text(moment: Moment) -> Text { time.Timestamp.of(moment).text() }
 
 pub fn decimal_text(units: Int, places: Int) -> Text {

@@ -41,26 +41,83 @@ fn with_tool(scene: fn()) {
   )
 }
 
+fn printed(stdout: Text) -> CommandResult { CommandResult { stdout } }
+
+fn warned(warnings: [Text]) -> CommandResult {
+  CommandResult { stderr: warnings.map(warning => "cycles: warning: {warning}\n").join("") }
+}
+
 fn failure(exit_code: Int, message: Str) -> CommandResult {
   CommandResult { exit_code, stderr: "cycles: {message}\n" }
 }
 
+fn cut_short(name: Str, line: Int) -> CommandResult {
+  failure(
+    1,
+    "{name}: line {line}: it has no line ending, so the file may be cut short."
+      + " If the file is whole, adding one will do",
+  )
+}
+
+fn open_quote(name: Str, line: Int) -> CommandResult {
+  failure(1, "{name}: line {line}: a quote isn't closed on the line where it opens")
+}
+
+fn off_table(name: Str, swing: Str) -> CommandResult {
+  failure(1, "{name}: no row covers a swing of {swing} °C")
+}
+
+fn wear_falls(name: Str, up_to: Str) -> CommandResult {
+  failure(1, "{name}: the wear falls at up_to {up_to}, so a growing swing would undo wear")
+}
+
+// Counts NAME.csv into NAME.tch.
+fn count_block(name: Str, interval: Duration) -> CommandResult {
+  run_command("count {name}.csv --interval {interval} -o {name}.tch")
+}
+
+// Writes these lines to NAME.csv, and counts that.
+fn count_lines(
+  name: Str,
+  lines: [logs.Line],
+  layout: logs.Layout = logs.Layout {},
+) -> CommandResult {
+  write_file("{name}.csv", logs.csv_of(lines, layout))
+  count_block(name, lines[0].interval)
+}
+
+// The cells of each row of a report of `life`.
+fn life_rows(arguments: Str) -> List<List<Text>> {
+  [_, rows, _] = run_command("life {arguments}").stdout.split_text("\n\n").map(part => "{part}")
+    else panic("a report has three parts")
+  rows.lines()[1..].map(line => line.words().map(cell => "{cell}"))
+}
+
+fn shuffled<T: Copy>(items: [T]) -> List<T> {
+  var result = List<T>()
+  for at, item in items { result.insert(Sim.below(at + 1), item) }
+  result
+}
+
+// The names block0, block1 and so on, in any order.
+fn shuffled_names(count: Int, extension: Str = "tch") -> Text {
+  shuffled(List.filled_by(count, at => "block{at}.{extension}")).join(" ")
+}
+
 test "show prints what count found" with scenarios {
   with_tool(() => {
-    expect run_command("show jan.tch") == CommandResult {
-      stdout: """
-        Sensor    HP-7
-        Period    2026-01-31T19:00:00Z to 2026-01-31T23:00:00Z
-        Readings  5
-        Gaps      0
+    expect run_command("show jan.tch") == printed("""
+      Sensor    HP-7
+      Period    2026-01-31T19:00:00Z to 2026-01-31T23:00:00Z
+      Readings  5
+      Gaps      0
 
-        Swing °C  Cycles
-           19.50       1
+      Swing °C  Cycles
+         19.50       1
 
-        Unpaired °C  20.00 540.00 300.00
+      Unpaired °C  20.00 540.00 300.00
 
-        """,
-    }
+      """)
   })
 }
 
@@ -73,7 +130,7 @@ test "joined months have the cycle that spans them, and the same bytes as one ru
       == CommandResult {}
     expect read_file_bytes("year.tch") == read_file_bytes("run.tch")
     expect read_file_bytes("blocks.tch") == read_file_bytes("run.tch")
-    expect run_command("show year.tch").stdout == """
+    expect run_command("show year.tch") == printed("""
       Sensor    HP-7
       Period    2026-01-31T19:00:00Z to 2026-02-01T04:00:00Z
       Readings  8
@@ -86,7 +143,7 @@ test "joined months have the cycle that spans them, and the same bytes as one ru
 
       Unpaired °C  20.00 545.00 200.00
 
-      """
+      """)
   })
 }
 
@@ -143,26 +200,24 @@ test "wear weights each band, and shows the gaps" with scenarios {
   with_tool(() => {
     write_file("wear.csv", "up_to,wear\n10,0\n100,1e-6\n400,0.0001\n600,0.001\n")
     expect run_command("join jan.tch feb.tch -o year.tch") == CommandResult {}
-    expect run_command("wear year.tch --table wear.csv") == CommandResult {
-      stdout: """
-        Sensor    HP-7
-        Period    2026-01-31T19:00:00Z to 2026-02-01T04:00:00Z
-        Readings  8
-        Gaps      1
-                  2026-02-01T00:00:00Z to 2026-02-01T03:00:00Z (3h0m0s)
+    expect run_command("wear year.tch --table wear.csv") == printed("""
+      Sensor    HP-7
+      Period    2026-01-31T19:00:00Z to 2026-02-01T04:00:00Z
+      Readings  8
+      Gaps      1
+                2026-02-01T00:00:00Z to 2026-02-01T03:00:00Z (3h0m0s)
 
-        Up to °C  Cycles  Unfinished    Wear
-           10.00       0           0       0
-          100.00       1           0   1e-06
-          400.00       0           1   5e-05
-          600.00       1           1  0.0015
+      Up to °C  Cycles  Unfinished    Wear
+         10.00       0           0       0
+        100.00       1           0   1e-06
+        400.00       0           1   5e-05
+        600.00       1           1  0.0015
 
-        Wear from cycles             0.001001
-        Wear from unfinished swings  0.00055
-        Total wear                   0.001551, plus any in the gaps
+      Wear from cycles             0.001001
+      Wear from unfinished swings  0.00055
+      Total wear                   0.001551, plus any in the gaps
 
-        """,
-    }
+      """)
 
     expect run_command("wear jan.tch --table wear.csv").stdout.ends_with(" 0.000551\n")
   })
@@ -241,11 +296,10 @@ test "whatever number a table has, each wear that's shown is finite and has no s
 test "wear refuses a table that's too short or out of order" with scenarios {
   with_tool(() => {
     write_file("short.csv", "up_to,wear\n500,1\n")
-    write_file("falling.csv", "up_to,wear\n600,2\n50,1\n")
-    expect run_command("wear jan.tch --table short.csv")
-      == failure(1, "short.csv: no row covers a swing of 520.00 °C")
-    expect run_command("wear jan.tch --table falling.csv")
-      == failure(1, "falling.csv: up_to must rise, but 50.00 follows 600.00")
+    write_file("unordered.csv", "up_to,wear\n600,2\n50,1\n")
+    expect run_command("wear jan.tch --table short.csv") == off_table("short.csv", "520.00")
+    expect run_command("wear jan.tch --table unordered.csv")
+      == failure(1, "unordered.csv: up_to must rise, but 50.00 follows 600.00")
   })
 }
 
@@ -301,14 +355,6 @@ test "a bad block is refused, and nothing is saved" with scenarios {
   })
 }
 
-fn cut_short(name: Str, line: Int) -> CommandResult {
-  failure(
-    1,
-    "{name}: line {line}: it has no line ending, so the file may be cut short."
-      + " If the file is whole, adding one will do",
-  )
-}
-
 // January was copied while it was being written, so this lacks its last temperature, 540.
 const unfinished_january = """
   sensor,time,celsius
@@ -358,10 +404,6 @@ test "that block is counted once it's whole, and so are quoted cells on one line
 
       """)
   })
-}
-
-fn open_quote(name: Str, line: Int) -> CommandResult {
-  failure(1, "{name}: line {line}: a quote isn't closed on the line where it opens")
 }
 
 test "a block with ditto marks is refused, even beside a good one" with scenarios {
@@ -451,20 +493,18 @@ fn with_outage(scene: fn()) { scenarios.run(main, autostart: false, files: outag
 test "a sensor that's dead at the end of a block leaves a gap" with scenarios {
   with_outage(() => {
     expect run_command("count jan.csv --interval 1h -o jan.tch") == CommandResult {}
-    expect run_command("show jan.tch") == CommandResult {
-      stdout: """
-        Sensor    HP-7
-        Period    2026-01-01T23:00:00Z to 2026-01-31T23:00:00Z
-        Readings  2
-        Gaps      1
-                  2026-01-02T00:00:00Z to 2026-01-31T23:00:00Z (719h0m0s)
+    expect run_command("show jan.tch") == printed("""
+      Sensor    HP-7
+      Period    2026-01-01T23:00:00Z to 2026-01-31T23:00:00Z
+      Readings  2
+      Gaps      1
+                2026-01-02T00:00:00Z to 2026-01-31T23:00:00Z (719h0m0s)
 
-        Swing °C  Cycles
+      Swing °C  Cycles
 
-        Unpaired °C  20.00 540.00
+      Unpaired °C  20.00 540.00
 
-        """,
-    }
+      """)
 
     expect run_command("wear jan.tch --table wear.csv").stdout
       .ends_with(" 0.0005, plus any in the gaps\n")
@@ -474,20 +514,18 @@ test "a sensor that's dead at the end of a block leaves a gap" with scenarios {
 test "a wholly dead month is one gap, with no wear" with scenarios {
   with_outage(() => {
     expect run_command("count feb.csv --interval 1h -o feb.tch") == CommandResult {}
-    expect run_command("show feb.tch") == CommandResult {
-      stdout: """
-        Sensor    HP-7
-        Period    2026-02-01T00:00:00Z to 2026-02-28T23:00:00Z
-        Readings  0
-        Gaps      1
-                  2026-02-01T00:00:00Z to 2026-02-28T23:00:00Z (671h0m0s)
+    expect run_command("show feb.tch") == printed("""
+      Sensor    HP-7
+      Period    2026-02-01T00:00:00Z to 2026-02-28T23:00:00Z
+      Readings  0
+      Gaps      1
+                2026-02-01T00:00:00Z to 2026-02-28T23:00:00Z (671h0m0s)
 
-        Swing °C  Cycles
+      Swing °C  Cycles
 
-        Unpaired °C  none
+      Unpaired °C  none
 
-        """,
-    }
+      """)
 
     expect run_command("wear feb.tch --table wear.csv").stdout
       .ends_with(" 0, plus any in the gaps\n")
@@ -501,26 +539,24 @@ test "an outage that spans several blocks is one gap" with scenarios {
   with_outage(() => {
     expect run_command("count mar.csv early.csv jan.csv feb.csv --interval 1h -o q1.tch")
       == CommandResult {}
-    expect run_command("wear q1.tch --table wear.csv") == CommandResult {
-      stdout: """
-        Sensor    HP-7
-        Period    2026-01-01T21:00:00Z to 2026-03-01T02:20:00Z
-        Readings  5
-        Gaps      3
-                  2026-01-01T21:00:00Z to 2026-01-01T23:00:00Z (2h0m0s)
-                  2026-01-02T00:00:00Z to 2026-03-01T01:00:00Z (1393h0m0s)
-                  2026-03-01T02:00:00Z to 2026-03-01T02:20:00Z (20m0s)
+    expect run_command("wear q1.tch --table wear.csv") == printed("""
+      Sensor    HP-7
+      Period    2026-01-01T21:00:00Z to 2026-03-01T02:20:00Z
+      Readings  5
+      Gaps      3
+                2026-01-01T21:00:00Z to 2026-01-01T23:00:00Z (2h0m0s)
+                2026-01-02T00:00:00Z to 2026-03-01T01:00:00Z (1393h0m0s)
+                2026-03-01T02:00:00Z to 2026-03-01T02:20:00Z (20m0s)
 
-        Up to °C  Cycles  Unfinished   Wear
-          100.00       0           0      0
-          600.00       1           2  0.002
+      Up to °C  Cycles  Unfinished   Wear
+        100.00       0           0      0
+        600.00       1           2  0.002
 
-        Wear from cycles             0.001
-        Wear from unfinished swings  0.001
-        Total wear                   0.002, plus any in the gaps
+      Wear from cycles             0.001
+      Wear from unfinished swings  0.001
+      Total wear                   0.002, plus any in the gaps
 
-        """,
-    }
+      """)
 
     for name in ["early", "jan", "feb", "mar"] {
       expect run_command("count {name}.csv --interval 1h -o {name}.tch") == CommandResult {}
@@ -728,18 +764,6 @@ test "only count takes --ignore" with scenarios {
   })
 }
 
-// Counts these lines into NAME.tch.
-fn count_lines(
-  name: Str,
-  lines: [logs.Line],
-  layout: logs.Layout = logs.Layout {},
-) -> CommandResult {
-  write_file("{name}.csv", logs.csv_of(lines, layout))
-  run_command("count {name}.csv --interval {lines[0].interval} -o {name}.tch")
-}
-
-fn printed(stdout: Text) -> CommandResult { CommandResult { stdout } }
-
 test "every summary shows the period, gaps and cycles of its rows" (
   first: logs.Step,
   later: List<logs.Step>,
@@ -791,14 +815,13 @@ test "ignored readings are missed ones, and all the others count" (
   filler = logs.decimal_text(10 * code + Sim.below(9) - 4, 3)
   options = values.map(value => "--ignore {logs.decimal_text(value, 2)}").join(" ")
   scenarios.run(main, autostart: false, () => {
-    var names = List<Text>()
     for at, lines in blocks {
       written = lines.map(line => logs.Line { ..line, filler })
       write_file("block{at}.csv", logs.csv_of(written, layout))
-      names.insert(Sim.below(at + 1), "block{at}.csv")
     }
 
-    expect run_command("count {names.join(" ")} --interval 2m {options} -o out") == CommandResult {}
+    names = shuffled_names(blocks.size, "csv")
+    expect run_command("count {names} --interval 2m {options} -o out") == CommandResult {}
     kept = logs.ignoring(blocks.flat_map(lines => lines), values)
     expect run_command("show out") == printed(logs.contents_of(kept))
 
@@ -822,7 +845,7 @@ test "any block that's cut inside a line is refused, with that line" (
   later: List<logs.Step>,
   layout: logs.Layout,
 ) with scenarios {
-  whole = logs.csv_of(logs.blocks_of([first] + later).flat_map(lines => lines), layout)
+  whole = logs.csv_of(logs.lines_of([first] + later), layout)
   scenarios.run(main, autostart: false, () => {
     expect_refusal_unless_at_line_end(whole.bytes[..1 + Sim.below(whole.size)])
   })
@@ -909,8 +932,7 @@ test "summaries with different intervals can be joined in any grouping and order
     while names.size > 1 {
       start = Sim.below(names.size - 1)
       end = start + 2 + Sim.below(names.size - start - 1)
-      var given = List<Text>()
-      for name in names[start..end] { given.insert(Sim.below(given.size + 1), name) }
+      given = shuffled(names[start..end])
       joined = "joined{names.size}.tch"
       expect run_command("join {given.join(" ")} -o {joined}") == CommandResult {}
       names.remove_range(start, end)
@@ -927,28 +949,23 @@ fn expect_same_verdict(arguments: Str) {
   expect of_wear.exit_code == of_life.exit_code and of_wear.stderr == of_life.stderr
 }
 
-fn falling(name: Str, up_to: Str) -> CommandResult {
-  failure(1, "{name}: the wear falls at up_to {up_to}, so a growing swing would undo wear")
-}
-
 test "wear shows each band's wear, the totals and the gaps, or refuses the table as life does" (
   first: logs.Step,
   later: List<logs.Step>,
   plan: wear_tables.Plan,
 ) with scenarios {
-  lines = logs.blocks_of([first] + later).flat_map(block_lines => block_lines)
+  lines = logs.lines_of([first] + later)
   drawn = wear_tables.table_for(lines, plan)
   weights = each(drawn, drawn.rising())
   scenarios.run(main, autostart: false, () => {
     expect count_lines("run", lines) == CommandResult {}
     write_file("wear.csv", weights.csv())
     outcome = run_command("wear run.tch --table wear.csv")
-    refusals = weights.uncovered(lines)
-      .map(swing => failure(1, "wear.csv: no row covers a swing of {swing} °C"))
+    refusals = weights.uncovered(lines).map(swing => off_table("wear.csv", swing))
     if not refusals.is_empty() {
       expect refusals.has(outcome)
     } else if weights.first_fall() is some(up_to) {
-      expect outcome == falling("wear.csv", up_to)
+      expect outcome == wear_falls("wear.csv", up_to)
     } else {
       expect outcome == printed(weights.report_on(lines))
     }
@@ -961,7 +978,7 @@ test "no row is combined with a period that it's in, or with another sensor" (
   first: logs.Step,
   later: List<logs.Step>,
 ) with scenarios {
-  lines = logs.blocks_of([first] + later).flat_map(block_lines => block_lines)
+  lines = logs.lines_of([first] + later)
   last = lines[lines.size - 1]
   heat = sim.one_of(lines).heat
   repeated = logs.Line { time: sim.one_of(lines).time, heat }
@@ -1009,7 +1026,7 @@ fn with_first_version(scene: fn()) {
 test "summaries from the first version join and show as they did" with scenarios {
   with_first_version(() => {
     expect run_command("join b.tch a.tch -o both.tch") == CommandResult {}
-    expect run_command("show both.tch").stdout == """
+    expect run_command("show both.tch") == printed("""
       Sensor    HP-7
       Period    2026-01-01T00:00:00Z to 2026-01-01T09:00:00Z
       Readings  5
@@ -1024,7 +1041,7 @@ test "summaries from the first version join and show as they did" with scenarios
 
       Unpaired °C  20.00 540.00 20.00
 
-      """
+      """)
   })
 }
 
@@ -1184,7 +1201,7 @@ test "of several swings that are off the table, life names the one that wear doe
     count_days("a", 0, [0, 900, 100, 900])
     count_days("b", 4, [200, 900])
     expect run_command("join a.tch b.tch -o both.tch") == CommandResult {}
-    refusal = failure(1, "wear.csv: no row covers a swing of 700.00 °C")
+    refusal = off_table("wear.csv", "700.00")
     expect run_command("wear both.tch --table wear.csv") == refusal
     expect run_command("life a.tch b.tch --table wear.csv") == refusal
   })
@@ -1209,13 +1226,6 @@ test "an option of life that's out of range exits with 2" with scenarios {
   })
 }
 
-// The cells of each row of a report of `life`.
-fn life_rows(arguments: Str) -> List<List<Text>> {
-  [_, rows, _] = run_command("life {arguments}").stdout.split_text("\n\n").map(part => "{part}")
-    else panic("a report has three parts")
-  rows.lines()[1..].map(line => line.words().map(cell => "{cell}"))
-}
-
 test "a growing swing is charged as it grows, however large the total is" with scenarios {
   with_quarter(() => {
     count_days("a", 0, [0, 500, 490])
@@ -1232,12 +1242,12 @@ test "wear and life refuse a table whose wear falls, after their other checks" w
   with_quarter(() => {
     write_file("slip.csv", "up_to,wear\n50,0\n150,0.00002\n300,0.0002\n600,0.0001\n")
     expect run_command("life {each("jan.tch mar.tch", "feb.tch")} --table slip.csv")
-      == failure(1, "slip.csv: the wear falls at up_to 600.00, so a growing swing would undo wear")
-    expect run_command("wear jan.tch --table slip.csv") == falling("slip.csv", "600.00")
+      == wear_falls("slip.csv", "600.00")
+    expect run_command("wear jan.tch --table slip.csv") == wear_falls("slip.csv", "600.00")
 
     write_file("short.csv", "up_to,wear\n50,2\n500,1\n")
     expect run_command("{each("wear", "life")} jan.tch --table short.csv")
-      == failure(1, "short.csv: no row covers a swing of 520.00 °C")
+      == off_table("short.csv", "520.00")
 
     write_file("level.csv", "up_to,wear\n10,0\n50,-0\n300,0.5\n600,0.5\n")
     expect life_rows("jan.tch --table level.csv") == [["2026-01-31T00:00:00Z", "0s", "1", "1"]]
@@ -1362,13 +1372,6 @@ fn count_blocks(steps: [logs.Step], tick: Duration = 1m) -> List<List<logs.Line>
   blocks
 }
 
-// The names of the first blocks' summaries, in any order.
-fn shuffled_names(count: Int) -> Text {
-  var names = List<Text>()
-  for at in 0..count { names.insert(Sim.below(at + 1), "block{at}.tch") }
-  names.join(" ")
-}
-
 test "life prints what the planners' rules give, or refuses as wear does" (
   first: logs.Step,
   later: List<logs.Step>,
@@ -1491,10 +1494,6 @@ test "one watched hour in a month gives no rate, but nine watched days do" with 
   })
 }
 
-fn warned(warnings: [Text]) -> CommandResult {
-  CommandResult { stderr: warnings.map(warning => "cycles: warning: {warning}\n").join("") }
-}
-
 const steady_march = """
   sensor,time,celsius
   HP-7,2026-03-01T00:00:00Z,300
@@ -1538,15 +1537,16 @@ test "count warns of each frozen or rowless block, in the order given, and saves
     var given = List<(Text, List<logs.Line>)>()
     for at, lines in blocks {
       write_file("block{at}.csv", logs.csv_of(lines, layout))
-      given.insert(Sim.below(at + 1), ("block{at}.csv", logs.ignoring(lines, [ignored])))
+      given.push(("block{at}.csv", logs.ignoring(lines, [ignored])))
     }
 
     for at in 0..Sim.below(3) {
       blank_rows = sim.one_of(["", "\n", ",,\r\n", " , ,\"\"\n\n"])
       write_file("export{at}.csv", "sensor,time,celsius\n{blank_rows}")
-      given.insert(Sim.below(given.size + 1), ("export{at}.csv", []))
+      given.push(("export{at}.csv", []))
     }
 
+    given = shuffled(given)
     names = given.map(((name, _)) => name).join(" ")
     options = "--interval {interval} --ignore {logs.decimal_text(ignored, 2)}"
     expect run_command("count {names} {options} -o out")
@@ -1575,7 +1575,7 @@ test "a count that fails gives no warning" with scenarios {
 test "wear refuses a table that was cut in its last wear" with scenarios {
   with_troubled(() => {
     write_file("cut.csv", "up_to,wear\n10,0\n100,1e-6\n600,0.00")
-    expect run_command("wear jan.tch --table cut.csv") == falling("cut.csv", "600.00")
+    expect run_command("wear jan.tch --table cut.csv") == wear_falls("cut.csv", "600.00")
 
     write_file("whole.csv", "up_to,wear\n10,0\n100,1e-6\n600,0.001")
     expect run_command("wear jan.tch --table whole.csv").stdout.ends_with(" 0.0045\n")
