@@ -8,6 +8,21 @@ import ./lives
 import ./logs
 import ./wear_tables
 
+// The files that a test starts with. Each name in `counted` is a block that has been counted too.
+data Folder { files: [(Str, [u8])] = [], counted: [Str] = [], interval: Duration = 1h }
+
+fn run_in(folder: Folder, scene: fn()) {
+  scenarios.run(main, autostart: false, files: folder.files, () => {
+    for name in folder.counted {
+      expect count_block(name, folder.interval) == CommandResult {}
+    }
+
+    scene()
+  })
+}
+
+const empty = Folder {}
+
 const january = """
   sensor,time,celsius
   HP-7,2026-01-31T19:00:00Z,20
@@ -27,18 +42,10 @@ const february = """
 
   """
 
-// Runs a test's commands on a machine that has both months' blocks and summaries.
-fn with_tool(scene: fn()) {
-  scenarios.run(
-    main,
-    autostart: false,
-    files: [("jan.csv", january), ("feb.csv", february)],
-    () => {
-      expect run_command("count jan.csv --interval 1h -o jan.tch") == CommandResult {}
-      expect run_command("count feb.csv --interval 1h -o feb.tch") == CommandResult {}
-      scene()
-    },
-  )
+// The README's example.
+const example = Folder {
+  files: [("jan.csv", january), ("feb.csv", february)],
+  counted: ["jan", "feb"],
 }
 
 fn printed(stdout: Text) -> CommandResult { CommandResult { stdout } }
@@ -105,7 +112,7 @@ fn shuffled_names(count: Int, extension: Str = "tch") -> Text {
 }
 
 test "show prints what count found" with scenarios {
-  with_tool(() => {
+  run_in(example, () => {
     expect run_command("show jan.tch") == printed("""
       Sensor    HP-7
       Period    2026-01-31T19:00:00Z to 2026-01-31T23:00:00Z
@@ -122,7 +129,7 @@ test "show prints what count found" with scenarios {
 }
 
 test "joined months have the cycle that spans them, and the same bytes as one run" with scenarios {
-  with_tool(() => {
+  run_in(example, () => {
     write_file("both.csv", january + february.trim_prefix("sensor,time,celsius\n"))
     expect run_command("count both.csv --interval 1h -o run.tch") == CommandResult {}
     expect run_command("count feb.csv jan.csv --interval 1h -o blocks.tch") == CommandResult {}
@@ -148,11 +155,11 @@ test "joined months have the cycle that spans them, and the same bytes as one ru
 }
 
 test "a missing month is a gap in every later summary, and can't be slipped in" with scenarios {
-  with_tool(() => {
+  run_in(example, () => {
     write_file("mar.csv", "sensor,time,celsius\nHP-7,2026-03-01T00:00:00Z,20\n")
     write_file("next.csv", "sensor,time,celsius\nHP-7,2026-03-01T01:00:00Z,20\n")
     expect run_command("count jan.csv mar.csv --interval 1h -o q1.tch") == CommandResult {}
-    expect run_command("count next.csv --interval 1h -o next.tch") == CommandResult {}
+    expect count_block("next", 1h) == CommandResult {}
     expect run_command("join q1.tch next.tch -o year.tch") == CommandResult {}
     expect run_command("show year.tch").stdout
       .contains("2026-01-31T23:00:00Z to 2026-03-01T00:00:00Z (673h0m0s)")
@@ -165,9 +172,9 @@ test "a missing month is a gap in every later summary, and can't be slipped in" 
 }
 
 test "a repeated month and another sensor are refused, and nothing is saved" with scenarios {
-  with_tool(() => {
+  run_in(example, () => {
     write_file("other.csv", february.replace("HP-7", "HP-8"))
-    expect run_command("count other.csv --interval 1h -o other.tch") == CommandResult {}
+    expect count_block("other", 1h) == CommandResult {}
     expect run_command("join other.tch jan.tch -o out")
       == failure(1, "jan.tch and other.tch are from different sensors: HP-7 and HP-8")
     expect run_command("count jan.csv other.csv --interval 1h -o out").exit_code == 1
@@ -180,24 +187,24 @@ test "a repeated month and another sensor are refused, and nothing is saved" wit
 }
 
 test "a sensor's whole name is kept and compared, and can't add a line to a report" with scenarios {
-  with_tool(() => {
+  run_in(example, () => {
     name = "Kessel 2 Süd {"x".repeat(5000)}"
     write_file("a.csv", january.replace("HP-7", "{name}a"))
     write_file("b.csv", february.replace("HP-7", "{name}b"))
-    expect run_command("count a.csv --interval 1h -o a.tch") == CommandResult {}
+    expect count_block("a", 1h) == CommandResult {}
     expect run_command("show a.tch").stdout.starts_with("Sensor    {name}a\nPeriod ")
     expect run_command("count a.csv b.csv --interval 1h -o out").stderr
       .contains("are from different sensors")
 
     write_file("sly.csv", february.replace("HP-7", "\"HP-7\rGaps      0\""))
-    expect run_command("count sly.csv --interval 1h -o sly.tch") == CommandResult {}
+    expect count_block("sly", 1h) == CommandResult {}
     expect run_command("show sly.tch").stdout
       .starts_with("Sensor    HP-7\u{fffd}Gaps      0\nPeriod ")
   })
 }
 
 test "wear weights each band, and shows the gaps" with scenarios {
-  with_tool(() => {
+  run_in(example, () => {
     write_file("wear.csv", "up_to,wear\n10,0\n100,1e-6\n400,0.0001\n600,0.001\n")
     expect run_command("join jan.tch feb.tch -o year.tch") == CommandResult {}
     expect run_command("wear year.tch --table wear.csv") == printed("""
@@ -224,7 +231,7 @@ test "wear weights each band, and shows the gaps" with scenarios {
 }
 
 test "a wear table from a spreadsheet means the same as a plain one" with scenarios {
-  with_tool(() => {
+  run_in(example, () => {
     write_file("plain.csv", "up_to,wear\n100,1e-6\n600,0.001\n")
     write_file(
       "sheet.csv",
@@ -238,7 +245,7 @@ test "a wear table from a spreadsheet means the same as a plain one" with scenar
 }
 
 test "wear is shown to ten significant digits" with scenarios {
-  with_tool(() => {
+  run_in(example, () => {
     write_file("wear.csv", "up_to,wear\n600,0.33333333333333\n")
     expect run_command("wear jan.tch --table wear.csv").stdout.ends_with("""
         600.00       1           2  0.6666666667
@@ -252,7 +259,7 @@ test "wear is shown to ten significant digits" with scenarios {
 }
 
 test "a wear that's too large to add up is refused" with scenarios {
-  with_tool(() => {
+  run_in(example, () => {
     write_file("wear.csv", "up_to,wear\n600,1e308\n")
     expect run_command("wear jan.tch --table wear.csv")
       == failure(1, "wear.csv: wear: must be at most 1e280, on line 2")
@@ -260,7 +267,7 @@ test "a wear that's too large to add up is refused" with scenarios {
 }
 
 test "a wear of -0 is shown as 0" with scenarios {
-  with_tool(() => {
+  run_in(example, () => {
     write_file("wear.csv", "up_to,wear\n600,-0\n")
     expect run_command("wear jan.tch --table wear.csv").stdout
       .contains("  600.00       1           2     0\n")
@@ -276,7 +283,7 @@ test "whatever number a table has, each wear that's shown is finite and has no s
 ) with scenarios {
   sign = each("", "-")
   weight = "{sign}{digit}e{exponent}"
-  with_tool(() => {
+  run_in(example, () => {
     write_file("wear.csv", "up_to,wear\n10,{weight}\n600,{weight}\n")
     outcome = run_command("wear jan.tch --table wear.csv")
     if sign == "" and exponent < 280 { expect outcome.exit_code == 0 }
@@ -294,7 +301,7 @@ test "whatever number a table has, each wear that's shown is finite and has no s
 }
 
 test "wear refuses a table that's too short or out of order" with scenarios {
-  with_tool(() => {
+  run_in(example, () => {
     write_file("short.csv", "up_to,wear\n500,1\n")
     write_file("unordered.csv", "up_to,wear\n600,2\n50,1\n")
     expect run_command("wear jan.tch --table short.csv") == off_table("short.csv", "520.00")
@@ -304,7 +311,7 @@ test "wear refuses a table that's too short or out of order" with scenarios {
 }
 
 test "a wear table that isn't UTF-8 is refused, as such a block is" with scenarios {
-  with_tool(() => {
+  run_in(example, () => {
     // This is how a spreadsheet on Windows saves a degree sign.
     write_file("wear.csv", concat(["up_to,wear,note\n600,1,up to 600 ", [0xb0], "C\n"]))
     expect run_command("wear jan.tch --table wear.csv")
@@ -325,7 +332,7 @@ test "whatever a readable file holds, it's either used or refused with exit code
     ("wear.csv", "life jan.tch feb.tch --table wear.csv"),
   )
 
-  with_tool(() => {
+  run_in(example, () => {
     write_file("wear.csv", "up_to,wear,note\n600,1,hot\n")
     good = read_file_bytes(name) else panic("it was just saved")
     at = Sim.below(good.size + 1)
@@ -341,7 +348,7 @@ test "whatever a readable file holds, it's either used or refused with exit code
 }
 
 test "a bad block is refused, and nothing is saved" with scenarios {
-  with_tool(() => {
+  run_in(example, () => {
     write_file("hot.csv", january.replace("540", "9999"))
     write_file("empty.csv", "sensor,time,celsius\n")
     expect run_command("count hot.csv --interval 1h -o out")
@@ -369,7 +376,7 @@ const noted_february = "sensor,time,celsius,note\r\n"
 
 test "a block that's cut in its last temperature is refused, even beside a good one"
     with scenarios {
-  scenarios.run(main, autostart: false, files: [("feb.csv", noted_february)], () => {
+  run_in(Folder { files: [("feb.csv", noted_february)] }, () => {
     write_file("cut.csv", unfinished_january + each("", "54", "540", "540\r"))
     blocks = each("cut.csv", "cut.csv feb.csv", "feb.csv cut.csv")
     expect run_command("count {blocks} --interval 1h -o out") == cut_short("cut.csv", 4)
@@ -378,7 +385,7 @@ test "a block that's cut in its last temperature is refused, even beside a good 
 }
 
 test "that block is counted once it's whole, and so are quoted cells on one line" with scenarios {
-  scenarios.run(main, autostart: false, files: [("feb.csv", noted_february)], () => {
+  run_in(Folder { files: [("feb.csv", noted_february)] }, () => {
     write_file("jan.csv", "{unfinished_january}540\n")
     write_file(
       "wear.csv",
@@ -407,7 +414,7 @@ test "that block is counted once it's whole, and so are quoted cells on one line
 }
 
 test "a block with ditto marks is refused, even beside a good one" with scenarios {
-  with_tool(() => {
+  run_in(example, () => {
     write_file(
       "ditto.csv",
       """
@@ -427,14 +434,14 @@ test "a block with ditto marks is refused, even beside a good one" with scenario
 }
 
 test "a block's header can't have a name of two lines" with scenarios {
-  with_tool(() => {
+  run_in(example, () => {
     write_file("head.csv", "sensor,time,celsius,\"shift\nnote\"\nHP-7,2026-01-01T00:00:00Z,540,\n")
     expect run_command("count head.csv --interval 1h -o out") == open_quote("head.csv", 1)
   })
 }
 
 test "a wear table with ditto marks is refused" with scenarios {
-  with_tool(() => {
+  run_in(example, () => {
     write_file(
       "ditto.csv",
       "up_to,wear,note\n10,0,from the maker\n100,1e-6,\"\n300,0.0001,\"\n600,0.001,cold start\n",
@@ -445,55 +452,55 @@ test "a wear table with ditto marks is refused" with scenarios {
 }
 
 test "a leap second is the next day's midnight, so a block can't have both" with scenarios {
-  with_tool(() => {
+  run_in(example, () => {
     leap = "sensor,time,celsius\nHP-7,2016-12-31T23:59:60Z,530\n"
     write_file("both.csv", "{leap}HP-7,2017-01-01T00:00:00Z,531\n")
     expect run_command("count both.csv --interval 1h -o leap.tch")
       == failure(1, "both.csv: line 3: the time isn't after the reading before it")
 
     write_file("leap.csv", leap)
-    expect run_command("count leap.csv --interval 1h -o leap.tch") == CommandResult {}
+    expect count_block("leap", 1h) == CommandResult {}
     expect run_command("show leap.tch").stdout.contains("Period    2017-01-01T00:00:00Z to ")
   })
 }
 
 // The sensor dies on 2 January and is back on 1 March, and the logger writes rows all the while.
-const outage: [(Str, [u8])] = [
-  (
-    "jan.csv",
-    """
-      sensor,time,celsius
-      HP-7,2026-01-01T23:00:00Z,20
-      HP-7,2026-01-02T00:00:00Z,540
-      HP-7,2026-01-02T01:00:00Z,
-      HP-7,2026-01-31T23:00:00Z,
+const outage = Folder {
+  files: [
+    (
+      "dying.csv",
+      """
+        sensor,time,celsius
+        HP-7,2026-01-01T23:00:00Z,20
+        HP-7,2026-01-02T00:00:00Z,540
+        HP-7,2026-01-02T01:00:00Z,
+        HP-7,2026-01-31T23:00:00Z,
 
-      """,
-  ),
-  ("feb.csv", "sensor,time,celsius\nHP-7,2026-02-01T00:00:00Z,\nHP-7,2026-02-28T23:00:00Z,\n"),
-  (
-    "mar.csv",
-    """
-      sensor,time,celsius
-      HP-7,2026-03-01T00:00:00Z,
-      HP-7,2026-03-01T01:00:00Z,40
-      HP-7,2026-03-01T02:00:00Z,545
-      HP-7,2026-03-01T02:10:00Z,
-      HP-7,2026-03-01T02:20:00Z,200
-      ,,
+        """,
+    ),
+    ("dead.csv", "sensor,time,celsius\nHP-7,2026-02-01T00:00:00Z,\nHP-7,2026-02-28T23:00:00Z,\n"),
+    (
+      "revived.csv",
+      """
+        sensor,time,celsius
+        HP-7,2026-03-01T00:00:00Z,
+        HP-7,2026-03-01T01:00:00Z,40
+        HP-7,2026-03-01T02:00:00Z,545
+        HP-7,2026-03-01T02:10:00Z,
+        HP-7,2026-03-01T02:20:00Z,200
+        ,,
 
-      """,
-  ),
-  ("early.csv", "sensor,time,celsius\nHP-7,2026-01-01T21:00:00Z,\n"),
-  ("wear.csv", "up_to,wear\n100,1e-6\n600,0.001\n"),
-]
-
-fn with_outage(scene: fn()) { scenarios.run(main, autostart: false, files: outage, scene) }
+        """,
+    ),
+    ("early.csv", "sensor,time,celsius\nHP-7,2026-01-01T21:00:00Z,\n"),
+    ("wear.csv", "up_to,wear\n100,1e-6\n600,0.001\n"),
+  ],
+}
 
 test "a sensor that's dead at the end of a block leaves a gap" with scenarios {
-  with_outage(() => {
-    expect run_command("count jan.csv --interval 1h -o jan.tch") == CommandResult {}
-    expect run_command("show jan.tch") == printed("""
+  run_in(outage, () => {
+    expect count_block("dying", 1h) == CommandResult {}
+    expect run_command("show dying.tch") == printed("""
       Sensor    HP-7
       Period    2026-01-01T23:00:00Z to 2026-01-31T23:00:00Z
       Readings  2
@@ -506,15 +513,15 @@ test "a sensor that's dead at the end of a block leaves a gap" with scenarios {
 
       """)
 
-    expect run_command("wear jan.tch --table wear.csv").stdout
+    expect run_command("wear dying.tch --table wear.csv").stdout
       .ends_with(" 0.0005, plus any in the gaps\n")
   })
 }
 
 test "a wholly dead month is one gap, with no wear" with scenarios {
-  with_outage(() => {
-    expect run_command("count feb.csv --interval 1h -o feb.tch") == CommandResult {}
-    expect run_command("show feb.tch") == printed("""
+  run_in(outage, () => {
+    expect count_block("dead", 1h) == CommandResult {}
+    expect run_command("show dead.tch") == printed("""
       Sensor    HP-7
       Period    2026-02-01T00:00:00Z to 2026-02-28T23:00:00Z
       Readings  0
@@ -527,17 +534,17 @@ test "a wholly dead month is one gap, with no wear" with scenarios {
 
       """)
 
-    expect run_command("wear feb.tch --table wear.csv").stdout
+    expect run_command("wear dead.tch --table wear.csv").stdout
       .ends_with(" 0, plus any in the gaps\n")
-    expect run_command("count early.csv --interval 1h -o early.tch") == CommandResult {}
+    expect count_block("early", 1h) == CommandResult {}
     expect run_command("show early.tch").stdout
       .contains("Gaps      1\n          2026-01-01T21:00:00Z to 2026-01-01T21:00:00Z (0s)\n")
   })
 }
 
 test "an outage that spans several blocks is one gap" with scenarios {
-  with_outage(() => {
-    expect run_command("count mar.csv early.csv jan.csv feb.csv --interval 1h -o q1.tch")
+  run_in(outage, () => {
+    expect run_command("count revived.csv early.csv dying.csv dead.csv --interval 1h -o q1.tch")
       == CommandResult {}
     expect run_command("wear q1.tch --table wear.csv") == printed("""
       Sensor    HP-7
@@ -558,95 +565,96 @@ test "an outage that spans several blocks is one gap" with scenarios {
 
       """)
 
-    for name in ["early", "jan", "feb", "mar"] {
-      expect run_command("count {name}.csv --interval 1h -o {name}.tch") == CommandResult {}
+    for name in ["early", "dying", "dead", "revived"] {
+      expect count_block(name, 1h) == CommandResult {}
     }
 
-    expect run_command("join mar.tch early.tch jan.tch feb.tch -o joined.tch") == CommandResult {}
+    expect run_command("join revived.tch early.tch dying.tch dead.tch -o joined.tch")
+      == CommandResult {}
     expect read_file_bytes("joined.tch") == read_file_bytes("q1.tch")
   })
 }
 
 test "empty rows can overlap, or be from another sensor" with scenarios {
-  with_outage(() => {
+  run_in(outage, () => {
     header = "sensor,time,celsius\n"
     write_file("late.csv", "{header}HP-7,2026-01-31T23:00:00Z,300\nHP-7,2026-02-01T00:00:00Z,310\n")
     write_file("mixed.csv", "{header}HP-7,2026-01-01T00:00:00Z,20\nHP-8,2026-01-01T01:00:00Z,\n")
     write_file("other.csv", "{header}HP-8,2026-02-01T00:00:00Z,\n")
-    expect run_command("count jan.csv late.csv --interval 1h -o out") == failure(
+    expect run_command("count dying.csv late.csv --interval 1h -o out") == failure(
       1,
-      "jan.csv and late.csv overlap: 2026-01-01T23:00:00Z to 2026-01-31T23:00:00Z"
+      "dying.csv and late.csv overlap: 2026-01-01T23:00:00Z to 2026-01-31T23:00:00Z"
         + " and 2026-01-31T23:00:00Z to 2026-02-01T00:00:00Z",
     )
 
     expect run_command("count mixed.csv --interval 1h -o out")
       == failure(1, "mixed.csv: line 3: the sensor isn't the one on the lines above")
-    expect run_command("count jan.csv other.csv --interval 1h -o out")
-      == failure(1, "jan.csv and other.csv are from different sensors: HP-7 and HP-8")
+    expect run_command("count dying.csv other.csv --interval 1h -o out")
+      == failure(1, "dying.csv and other.csv are from different sensors: HP-7 and HP-8")
     expect read_file_bytes("out") is none
   })
 }
 
 // These loggers write 0, -9999, 32767 or ERR when something goes wrong.
-const faulty: [(Str, [u8])] = [
-  (
-    "jan.csv",
-    """
-      sensor,time,celsius
-      HP-7,2026-01-31T18:00:00Z,540
-      HP-7,2026-01-31T19:00:00Z,535
-      HP-7,2026-01-31T20:00:00Z,540
-      HP-7,2026-01-31T21:00:00Z,0
-      HP-7,2026-01-31T22:00:00Z,540
-      HP-7,2026-01-31T23:00:00Z,300
+const faulty = Folder {
+  files: [
+    (
+      "zero.csv",
+      """
+        sensor,time,celsius
+        HP-7,2026-01-31T18:00:00Z,540
+        HP-7,2026-01-31T19:00:00Z,535
+        HP-7,2026-01-31T20:00:00Z,540
+        HP-7,2026-01-31T21:00:00Z,0
+        HP-7,2026-01-31T22:00:00Z,540
+        HP-7,2026-01-31T23:00:00Z,300
 
-      """,
-  ),
-  (
-    "a.csv",
-    """
-      sensor,time,celsius
-      HP-7,2026-01-31T18:00:00Z,20
-      HP-7,2026-01-31T19:00:00Z,0.00
-      HP-7,2026-01-31T20:00:00Z,-0.0
-      HP-7,2026-01-31T21:00:00Z,400
-      HP-7,2026-01-31T22:00:00Z,0.01
-      HP-7,2026-01-31T23:00:00Z,0.004
-      HP-7,2026-02-01T00:00:00Z,250
+        """,
+    ),
+    (
+      "near_zero.csv",
+      """
+        sensor,time,celsius
+        HP-7,2026-01-31T18:00:00Z,20
+        HP-7,2026-01-31T19:00:00Z,0.00
+        HP-7,2026-01-31T20:00:00Z,-0.0
+        HP-7,2026-01-31T21:00:00Z,400
+        HP-7,2026-01-31T22:00:00Z,0.01
+        HP-7,2026-01-31T23:00:00Z,0.004
+        HP-7,2026-02-01T00:00:00Z,250
 
-      """,
-  ),
-  (
-    "b.csv",
-    """
-      sensor,time,celsius
-      HP-7,2026-02-01T01:00:00Z,100
-      HP-7,2026-02-01T02:00:00Z,-9999.0
-      HP-7,2026-02-01T03:00:00Z,540
-      HP-7,2026-02-01T04:00:00Z,32767
-      HP-7,2026-02-01T05:00:00Z,200
+        """,
+    ),
+    (
+      "codes.csv",
+      """
+        sensor,time,celsius
+        HP-7,2026-02-01T01:00:00Z,100
+        HP-7,2026-02-01T02:00:00Z,-9999.0
+        HP-7,2026-02-01T03:00:00Z,540
+        HP-7,2026-02-01T04:00:00Z,32767
+        HP-7,2026-02-01T05:00:00Z,200
 
-      """,
-  ),
-  (
-    "err.csv",
-    """
-      sensor,time,celsius
-      HP-7,2026-01-31T18:00:00Z,540
-      HP-7,2026-01-31T19:00:00Z,ERR
-      HP-7,2026-01-31T20:00:00Z,300
+        """,
+    ),
+    (
+      "err.csv",
+      """
+        sensor,time,celsius
+        HP-7,2026-01-31T18:00:00Z,540
+        HP-7,2026-01-31T19:00:00Z,ERR
+        HP-7,2026-01-31T20:00:00Z,300
 
-      """,
-  ),
-  ("wear.csv", "up_to,wear\n10,0\n100,1e-6\n300,0.0001\n600,0.001\n"),
-]
-
-fn with_faulty(scene: fn()) { scenarios.run(main, autostart: false, files: faulty, scene) }
+        """,
+    ),
+    ("wear.csv", "up_to,wear\n10,0\n100,1e-6\n300,0.0001\n600,0.001\n"),
+  ],
+}
 
 test "an ignored 0 is no cold stop" with scenarios {
-  with_faulty(() => {
-    expect run_command("count jan.csv --interval 1h --ignore 0 -o jan.tch") == CommandResult {}
-    expect run_command("show jan.tch") == printed("""
+  run_in(faulty, () => {
+    expect run_command("count zero.csv --interval 1h --ignore 0 -o zero.tch") == CommandResult {}
+    expect run_command("show zero.tch") == printed("""
       Sensor    HP-7
       Period    2026-01-31T18:00:00Z to 2026-01-31T23:00:00Z
       Readings  5
@@ -660,7 +668,7 @@ test "an ignored 0 is no cold stop" with scenarios {
 
       """)
 
-    expect run_command("wear jan.tch --table wear.csv") == printed("""
+    expect run_command("wear zero.tch --table wear.csv") == printed("""
       Sensor    HP-7
       Period    2026-01-31T18:00:00Z to 2026-01-31T23:00:00Z
       Readings  5
@@ -683,9 +691,10 @@ test "an ignored 0 is no cold stop" with scenarios {
 
 test "several values are ignored in every block, even if they're repeated or unused"
     with scenarios {
-  with_faulty(() => {
+  run_in(faulty, () => {
     options = "--ignore 0 --ignore -9999 --ignore 32767 --ignore 850.25 --ignore 0.00"
-    expect run_command("count b.csv a.csv --interval 1h {options} -o both.tch") == CommandResult {}
+    expect run_command("count codes.csv near_zero.csv --interval 1h {options} -o both.tch")
+      == CommandResult {}
     expect run_command("show both.tch") == printed("""
       Sensor    HP-7
       Period    2026-01-31T18:00:00Z to 2026-02-01T05:00:00Z
@@ -706,10 +715,10 @@ test "several values are ignored in every block, even if they're repeated or unu
 }
 
 test "an ignored reading is in a gap whatever the interval, even at a block's edge" with scenarios {
-  with_faulty(() => {
-    expect run_command("count jan.csv --interval 24h --ignore 0 --ignore 300 -o jan.tch")
+  run_in(faulty, () => {
+    expect run_command("count zero.csv --interval 24h --ignore 0 --ignore 300 -o zero.tch")
       == CommandResult {}
-    expect run_command("show jan.tch").stdout.starts_with("""
+    expect run_command("show zero.tch").stdout.starts_with("""
       Sensor    HP-7
       Period    2026-01-31T18:00:00Z to 2026-01-31T23:00:00Z
       Readings  4
@@ -722,9 +731,9 @@ test "an ignored reading is in a gap whatever the interval, even at a block's ed
 }
 
 test "a bad reading that isn't ignored is still refused" with scenarios {
-  with_faulty(() => {
-    expect run_command("count b.csv --interval 1h --ignore -9999 -o out")
-      == failure(1, "b.csv: line 5: expected a temperature from -273.15 to 5000")
+  run_in(faulty, () => {
+    expect run_command("count codes.csv --interval 1h --ignore -9999 -o out")
+      == failure(1, "codes.csv: line 5: expected a temperature from -273.15 to 5000")
     expect run_command("count err.csv --interval 1h --ignore 0 -o out")
       == failure(1, "err.csv: line 3: expected a temperature from -273.15 to 5000")
     expect read_file_bytes("out") is none
@@ -732,26 +741,28 @@ test "a bad reading that isn't ignored is still refused" with scenarios {
 }
 
 test "--ignore takes a number up to a million either way, with two decimals" with scenarios {
-  with_faulty(() => {
+  run_in(faulty, () => {
     value = each("1000000", "-1000000.00", "-0.01", "-.5", "+7", "-9999.000", "-9.999e3")
-    expect run_command("count a.csv --interval 1h --ignore {value} -o a.tch") == CommandResult {}
-    expect run_command("count a.csv --interval 1h -o plain.tch") == CommandResult {}
-    expect read_file_bytes("a.tch") == read_file_bytes("plain.tch")
+    expect run_command("count near_zero.csv --interval 1h --ignore {value} -o near_zero.tch")
+      == CommandResult {}
+    expect run_command("count near_zero.csv --interval 1h -o plain.tch") == CommandResult {}
+    expect read_file_bytes("near_zero.tch") == read_file_bytes("plain.tch")
   })
 }
 
 test "any other value exits with 2, names --ignore and saves nothing" with scenarios {
-  with_faulty(() => {
+  run_in(faulty, () => {
     value = each("0.004", "1000000.01", "-1000000.01", "1e400", "ERR", "NaN", "-inf", "0,1", "")
-    outcome = run_command("count a.csv --interval 1h --ignore 0 --ignore {value} -o a.tch")
+    outcome =
+      run_command("count near_zero.csv --interval 1h --ignore 0 --ignore {value} -o near_zero.tch")
     expect outcome.exit_code == 2 and outcome.stdout == ""
     expect outcome.stderr.lines()[0].contains("--ignore")
-    expect read_file_bytes("a.tch") is none
+    expect read_file_bytes("near_zero.tch") is none
   })
 }
 
 test "only count takes --ignore" with scenarios {
-  with_tool(() => {
+  run_in(example, () => {
     write_file("wear.csv", "up_to,wear\n600,1\n")
     command = each(
       "join jan.tch -o out",
@@ -770,7 +781,7 @@ test "every summary shows the period, gaps and cycles of its rows" (
   layout: logs.Layout,
 ) with scenarios {
   blocks = logs.blocks_of([first] + later)
-  scenarios.run(main, autostart: false, () => {
+  run_in(empty, () => {
     var lines = List<logs.Line>()
     for at, block_lines in blocks {
       expect count_lines("block{at}", block_lines, layout) == CommandResult {}
@@ -814,7 +825,7 @@ test "ignored readings are missed ones, and all the others count" (
 
   filler = logs.decimal_text(10 * code + Sim.below(9) - 4, 3)
   options = values.map(value => "--ignore {logs.decimal_text(value, 2)}").join(" ")
-  scenarios.run(main, autostart: false, () => {
+  run_in(empty, () => {
     for at, lines in blocks {
       written = lines.map(line => logs.Line { ..line, filler })
       write_file("block{at}.csv", logs.csv_of(written, layout))
@@ -846,7 +857,7 @@ test "any block that's cut inside a line is refused, with that line" (
   layout: logs.Layout,
 ) with scenarios {
   whole = logs.csv_of(logs.lines_of([first] + later), layout)
-  scenarios.run(main, autostart: false, () => {
+  run_in(empty, () => {
     expect_refusal_unless_at_line_end(whole.bytes[..1 + Sim.below(whole.size)])
   })
 }
@@ -860,7 +871,7 @@ test "a cut is found at every byte of every kind of line" with scenarios {
     "Süd,2026-01-01T01:00:00Z,,",
     "",
   ].join(each("\n", "\r\n"))
-  scenarios.run(main, autostart: false, () => {
+  run_in(empty, () => {
     for size in 1..=whole.size { expect_refusal_unless_at_line_end(whole.bytes[..size]) }
     write_file("whole.csv", whole)
     expect run_command("count whole.csv --interval 1h -o out") == CommandResult {}
@@ -898,7 +909,7 @@ test "a file's notes change nothing, unless one is left open, which is refused w
     noted.add(ending)
   }
 
-  with_tool(() => {
+  run_in(example, () => {
     write_file("in.csv", noted)
     outcome = run_command(command)
     if first_open is some(line) {
@@ -921,7 +932,7 @@ test "summaries with different intervals can be joined in any grouping and order
     lines.map(line => logs.Line { ..line, interval })
   })
 
-  scenarios.run(main, autostart: false, () => {
+  run_in(empty, () => {
     var names = List<Text>()
     for at, lines in blocks {
       expect count_lines("block{at}", lines) == CommandResult {}
@@ -957,7 +968,7 @@ test "wear shows each band's wear, the totals and the gaps, or refuses the table
   lines = logs.lines_of([first] + later)
   drawn = wear_tables.table_for(lines, plan)
   weights = each(drawn, drawn.rising())
-  scenarios.run(main, autostart: false, () => {
+  run_in(empty, () => {
     expect count_lines("run", lines) == CommandResult {}
     write_file("wear.csv", weights.csv())
     outcome = run_command("wear run.tch --table wear.csv")
@@ -983,7 +994,7 @@ test "no row is combined with a period that it's in, or with another sensor" (
   heat = sim.one_of(lines).heat
   repeated = logs.Line { time: sim.one_of(lines).time, heat }
   foreign = logs.Line { sensor: "other", time: last.time + 1m, heat }
-  scenarios.run(main, autostart: false, () => {
+  run_in(empty, () => {
     expect count_lines("good", lines) == CommandResult {}
     for (name, stray, reason) in [
       ("repeated", repeated, "overlap"),
@@ -997,34 +1008,25 @@ test "no row is combined with a period that it's in, or with another sensor" (
   })
 }
 
+fn from_hex(hex: Str) -> List<u8> { codec.from_hex(hex) else panic("that's hex") }
+
 // The first version wrote these. Each has a late reading's gap at both of its edges.
-const first_version: [(Str, Str)] = [
-  (
-    "a.tch",
-    "895443480d0a83997dcdb5cdde82a7667ae2e903d007f0d23075604448502d37859e22a54bc0903b9ff8"
-      + "bba202610ab8151e008847f34947061e004020464847061e00d06ea04b47061e008847f34947061b00a4"
-      + "93d61e00402046484706031e00d06ea04b47065e90998a",
-  ),
-  (
-    "b.tch",
-    "895443480d0a83997dcdb5cdde82a7667ae2e902409cd007604448502d37859e22a54bc0903b9ff8bba1"
-      + "02610ab8151e000451d14f47061e00bc29244e47061b00a493d61e00bc29244e4706021e000451d14f47"
-      + "06b15bfa1d",
-  ),
-]
+const first_a = from_hex(
+  "895443480d0a83997dcdb5cdde82a7667ae2e903d007f0d23075604448502d37859e22a54bc0903b9ff8"
+    + "bba202610ab8151e008847f34947061e004020464847061e00d06ea04b47061e008847f34947061b00a4"
+    + "93d61e00402046484706031e00d06ea04b47065e90998a"
+)
 
-fn with_first_version(scene: fn()) {
-  scenarios.run(main, autostart: false, () => {
-    for (name, hex) in first_version {
-      write_file(name, codec.from_hex(hex) else panic("that's hex"))
-    }
+const first_b = from_hex(
+  "895443480d0a83997dcdb5cdde82a7667ae2e902409cd007604448502d37859e22a54bc0903b9ff8bba1"
+    + "02610ab8151e000451d14f47061e00bc29244e47061b00a493d61e00bc29244e4706021e000451d14f47"
+    + "06b15bfa1d"
+)
 
-    scene()
-  })
-}
+const first_version = Folder { files: [("a.tch", first_a), ("b.tch", first_b)] }
 
 test "summaries from the first version join and show as they did" with scenarios {
-  with_first_version(() => {
+  run_in(first_version, () => {
     expect run_command("join b.tch a.tch -o both.tch") == CommandResult {}
     expect run_command("show both.tch") == printed("""
       Sensor    HP-7
@@ -1046,9 +1048,9 @@ test "summaries from the first version join and show as they did" with scenarios
 }
 
 test "a summary from the first version has a reading at each edge" with scenarios {
-  with_first_version(() => {
+  run_in(first_version, () => {
     write_file("dead.csv", "sensor,time,celsius\nHP-7,2026-01-01T05:00:00Z,\n")
-    expect run_command("count dead.csv --interval 1h -o dead.tch") == CommandResult {}
+    expect count_block("dead", 1h) == CommandResult {}
     expect run_command("join a.tch dead.tch b.tch -o with.tch") == CommandResult {}
     expect run_command("join a.tch b.tch -o without.tch") == CommandResult {}
     expect read_file_bytes("with.tch") == read_file_bytes("without.tch")
@@ -1061,15 +1063,15 @@ const two_line_sensor = "895443480d0a83997dcdb5cdde82a7667ae2e901d007605048502d3
 
 test "a saved sensor's name of two lines still reads, and can't add a line to a report"
     with scenarios {
-  with_tool(() => {
-    write_file("sly.tch", codec.from_hex(two_line_sensor) else panic("that's hex"))
+  run_in(example, () => {
+    write_file("sly.tch", from_hex(two_line_sensor))
     expect run_command("show sly.tch").stdout
       .starts_with("Sensor    HP-7\u{fffd}Gaps      0\nPeriod ")
   })
 }
 
 test "a damaged summary is refused" with scenarios {
-  with_tool(() => {
+  run_in(example, () => {
     saved = read_file_bytes("jan.tch") else panic("it was just saved")
     write_file("cut.tch", saved[..saved.size - 1])
     expect run_command("show cut.tch") == failure(1, "cut.tch: it's damaged or incomplete")
@@ -1078,7 +1080,7 @@ test "a damaged summary is refused" with scenarios {
 }
 
 test "no file is overwritten" with scenarios {
-  with_tool(() => {
+  run_in(example, () => {
     name = each("jan.tch", "feb.csv")
     before = read_file_bytes(name)
     expect run_command("count feb.csv --interval 1h -o {name}")
@@ -1089,7 +1091,7 @@ test "no file is overwritten" with scenarios {
 
 test "whatever fails, a summary is saved whole or not at all" with scenarios {
   command = each("count jan.csv --interval 1h -o out", "join jan.tch feb.tch -o out")
-  with_tool(() => check_all_or_nothing(command, reads: ["show out"]))
+  run_in(example, () => check_all_or_nothing(command, reads: ["show out"]))
 }
 
 table Concurrent | arguments: Str {
@@ -1100,46 +1102,43 @@ table Concurrent | arguments: Str {
 }
 
 test "two commands at once act as if one ran after the other" with scenarios {
-  with_tool(() => check_concurrent(each(Concurrent.all).arguments, each(Concurrent.all).arguments))
+  run_in(
+    example,
+    () => check_concurrent(each(Concurrent.all).arguments, each(Concurrent.all).arguments),
+  )
 }
 
 // The sensor is dead all through February, and March finishes a swing that began in January.
-const quarter: [(Str, [u8])] = [
-  (
-    "jan.csv",
-    """
-      sensor,time,celsius
-      HP-7,2026-01-01T00:00:00Z,20
-      HP-7,2026-01-11T00:00:00Z,540
-      HP-7,2026-01-16T00:00:00Z,420
-      HP-7,2026-01-21T00:00:00Z,540
-      HP-7,2026-01-31T00:00:00Z,300
+const quarter = Folder {
+  files: [
+    (
+      "winter.csv",
+      """
+        sensor,time,celsius
+        HP-7,2026-01-01T00:00:00Z,20
+        HP-7,2026-01-11T00:00:00Z,540
+        HP-7,2026-01-16T00:00:00Z,420
+        HP-7,2026-01-21T00:00:00Z,540
+        HP-7,2026-01-31T00:00:00Z,300
 
-      """,
-  ),
-  ("feb.csv", "sensor,time,celsius\nHP-7,2026-02-10T00:00:00Z,\nHP-7,2026-02-20T00:00:00Z,\n"),
-  (
-    "mar.csv",
-    """
-      sensor,time,celsius
-      HP-7,2026-03-02T00:00:00Z,40
-      HP-7,2026-03-12T00:00:00Z,545
-      HP-7,2026-03-17T00:00:00Z,250
-      HP-7,2026-03-27T00:00:00Z,540
+        """,
+    ),
+    ("dead.csv", "sensor,time,celsius\nHP-7,2026-02-10T00:00:00Z,\nHP-7,2026-02-20T00:00:00Z,\n"),
+    (
+      "spring.csv",
+      """
+        sensor,time,celsius
+        HP-7,2026-03-02T00:00:00Z,40
+        HP-7,2026-03-12T00:00:00Z,545
+        HP-7,2026-03-17T00:00:00Z,250
+        HP-7,2026-03-27T00:00:00Z,540
 
-      """,
-  ),
-  ("wear.csv", "up_to,wear\n50,0\n150,0.00002\n300,0.0002\n600,0.001\n"),
-]
-
-fn with_quarter(scene: fn()) {
-  scenarios.run(main, autostart: false, files: quarter, () => {
-    for month in ["jan", "feb", "mar"] {
-      expect run_command("count {month}.csv --interval 240h -o {month}.tch") == CommandResult {}
-    }
-
-    scene()
-  })
+        """,
+    ),
+    ("wear.csv", "up_to,wear\n50,0\n150,0.00002\n300,0.0002\n600,0.001\n"),
+  ],
+  counted: ["winter", "dead", "spring"],
+  interval: 240h,
 }
 
 // Counts a reading a day into NAME.tch. The first is this many days into 1970.
@@ -1154,50 +1153,56 @@ fn count_days(name: Str, first_day: Int, degrees: [Int]) {
 }
 
 test "life has a row for each summary, in order of time" with scenarios {
-  with_quarter(() => {
-    expect run_command("life mar.tch jan.tch feb.tch --table wear.csv --before 0.25") == printed("""
-      Sensor    HP-7
-      Period    2026-01-01T00:00:00Z to 2026-03-27T00:00:00Z
-      Readings  9
-      Gaps      1
+  run_in(quarter, () => {
+    expect run_command("life spring.tch winter.tch dead.tch --table wear.csv --before 0.25")
+      == printed("""
+        Sensor    HP-7
+        Period    2026-01-01T00:00:00Z to 2026-03-27T00:00:00Z
+        Readings  9
+        Gaps      1
 
-                     Up to   In gaps    Added    Total
-      2026-01-31T00:00:00Z        0s  0.00062  0.25062
-      2026-02-20T00:00:00Z  480h0m0s        0  0.25062
-      2026-03-27T00:00:00Z  240h0m0s   0.0011  0.25172
+                       Up to   In gaps    Added    Total
+        2026-01-31T00:00:00Z        0s  0.00062  0.25062
+        2026-02-20T00:00:00Z  480h0m0s        0  0.25062
+        2026-03-27T00:00:00Z  240h0m0s   0.0011  0.25172
 
-      Wear before     0.25
-      Total wear      0.25172, plus any in the gaps
-      Likely in gaps  0.0009381818182
-      Wear per year   0.01141454545, since 2026-01-01T00:00:00Z
-      Limit           1
-      Days left       23897, until 2091-08-30
+        Wear before     0.25
+        Total wear      0.25172, plus any in the gaps
+        Likely in gaps  0.0009381818182
+        Wear per year   0.01141454545, since 2026-01-01T00:00:00Z
+        Limit           1
+        Days left       23897, until 2091-08-30
 
-      """)
+        """)
   })
 }
 
 test "life refuses the summaries that join does, in the same way" with scenarios {
-  with_quarter(() => {
+  run_in(quarter, () => {
     count_days("other", 0, [20])
-    names = each("mar.tch jan.tch mar.tch", "jan.tch other.tch", "jan.tch feb.csv", "lost jan.tch")
+    names = each(
+      "spring.tch winter.tch spring.tch",
+      "winter.tch other.tch",
+      "winter.tch dead.csv",
+      "lost winter.tch",
+    )
     outcome = run_command("life {names} --table {each("wear.csv", "lost.csv")}")
     expect outcome.exit_code != 0 and outcome == run_command("join {names} -o out")
   })
 }
 
 test "life refuses the tables that wear does, in the same way" with scenarios {
-  with_quarter(() => {
+  run_in(quarter, () => {
     write_file("bad.csv", "up_to,wear\n{each("", "600,-1", "600,1\n50,2", "600,\"1", "522,1")}")
     name = each("bad.csv", "lost.csv")
-    expect run_command("join jan.tch mar.tch -o both.tch") == CommandResult {}
-    outcome = run_command("life jan.tch mar.tch --table {name}")
+    expect run_command("join winter.tch spring.tch -o both.tch") == CommandResult {}
+    outcome = run_command("life winter.tch spring.tch --table {name}")
     expect outcome.exit_code != 0 and outcome == run_command("wear both.tch --table {name}")
   })
 }
 
 test "of several swings that are off the table, life names the one that wear does" with scenarios {
-  with_quarter(() => {
+  run_in(quarter, () => {
     count_days("a", 0, [0, 900, 100, 900])
     count_days("b", 4, [200, 900])
     expect run_command("join a.tch b.tch -o both.tch") == CommandResult {}
@@ -1208,26 +1213,26 @@ test "of several swings that are off the table, life names the one that wear doe
 }
 
 test "an option of life that's out of range exits with 2" with scenarios {
-  with_quarter(() => {
+  run_in(quarter, () => {
     for option in [
       "--before -0.1", "--before 1.1e280", "--before nan", "--before some", "--limit 0",
       "--limit -1", "--limit 1.1e280", "--limit inf", "--last 0", "--last -1", "--last 1.5",
     ] {
-      outcome = run_command("life jan.tch --table wear.csv {option}")
+      outcome = run_command("life winter.tch --table wear.csv {option}")
       expect outcome.exit_code == 2 and outcome.stdout == ""
     }
 
     for option in ["--before 0", "--before 1e280", "--limit 1e-300", "--limit 1e280"] {
-      expect run_command("life jan.tch --table wear.csv {option}").exit_code == 0
+      expect run_command("life winter.tch --table wear.csv {option}").exit_code == 0
     }
 
-    expect run_command("life jan.tch").exit_code == 2
+    expect run_command("life winter.tch").exit_code == 2
     expect run_command("life --table wear.csv").exit_code == 2
   })
 }
 
 test "a growing swing is charged as it grows, however large the total is" with scenarios {
-  with_quarter(() => {
+  run_in(empty, () => {
     count_days("a", 0, [0, 500, 490])
     count_days("b", 3, [450])
     count_days("c", 4, [500])
@@ -1239,27 +1244,27 @@ test "a growing swing is charged as it grows, however large the total is" with s
 }
 
 test "wear and life refuse a table whose wear falls, after their other checks" with scenarios {
-  with_quarter(() => {
+  run_in(quarter, () => {
     write_file("slip.csv", "up_to,wear\n50,0\n150,0.00002\n300,0.0002\n600,0.0001\n")
-    expect run_command("life {each("jan.tch mar.tch", "feb.tch")} --table slip.csv")
+    expect run_command("life {each("winter.tch spring.tch", "dead.tch")} --table slip.csv")
       == wear_falls("slip.csv", "600.00")
-    expect run_command("wear jan.tch --table slip.csv") == wear_falls("slip.csv", "600.00")
+    expect run_command("wear winter.tch --table slip.csv") == wear_falls("slip.csv", "600.00")
 
     write_file("short.csv", "up_to,wear\n50,2\n500,1\n")
-    expect run_command("{each("wear", "life")} jan.tch --table short.csv")
+    expect run_command("{each("wear", "life")} winter.tch --table short.csv")
       == off_table("short.csv", "520.00")
 
     write_file("level.csv", "up_to,wear\n10,0\n50,-0\n300,0.5\n600,0.5\n")
-    expect life_rows("jan.tch --table level.csv") == [["2026-01-31T00:00:00Z", "0s", "1", "1"]]
-    expect run_command("wear jan.tch --table level.csv").stdout.ends_with(" 1\n")
+    expect life_rows("winter.tch --table level.csv") == [["2026-01-31T00:00:00Z", "0s", "1", "1"]]
+    expect run_command("wear winter.tch --table level.csv").stdout.ends_with(" 1\n")
   })
 }
 
 test "life takes summaries from both versions" with scenarios {
-  with_first_version(() => {
+  run_in(first_version, () => {
     write_file("dead.csv", "sensor,time,celsius\nHP-7,2026-01-01T05:00:00Z,\n")
     write_file("wear.csv", "up_to,wear\n600,1\n")
-    expect run_command("count dead.csv --interval 1h -o dead.tch") == CommandResult {}
+    expect count_block("dead", 1h) == CommandResult {}
     expect life_rows("b.tch dead.tch a.tch --table wear.csv") == [
       ["2026-01-01T04:00:00Z", "4h0m0s", "1", "1"],
       ["2026-01-01T05:00:00Z", "1h0m0s", "0", "1"],
@@ -1269,8 +1274,8 @@ test "life takes summaries from both versions" with scenarios {
 }
 
 test "--last takes the rate from the latest rows, or from all if there are fewer" with scenarios {
-  with_quarter(() => {
-    command = "life jan.tch feb.tch mar.tch --table wear.csv --before 0.25 --limit 0.5"
+  run_in(quarter, () => {
+    command = "life winter.tch dead.tch spring.tch --table wear.csv --before 0.25 --limit 0.5"
     expect run_command("{command} --last 1") == printed("""
       Sensor    HP-7
       Period    2026-01-01T00:00:00Z to 2026-03-27T00:00:00Z
@@ -1295,8 +1300,8 @@ test "--last takes the rate from the latest rows, or from all if there are fewer
 }
 
 test "with no watched time, life makes no estimate" with scenarios {
-  with_quarter(() => {
-    expect run_command("life feb.tch --table wear.csv") == printed("""
+  run_in(quarter, () => {
+    expect run_command("life dead.tch --table wear.csv") == printed("""
       Sensor    HP-7
       Period    2026-02-10T00:00:00Z to 2026-02-20T00:00:00Z
       Readings  0
@@ -1317,8 +1322,8 @@ test "with no watched time, life makes no estimate" with scenarios {
 }
 
 test "the wear that's likely in gaps can use up a pipe" with scenarios {
-  with_quarter(() => {
-    expect run_command("life jan.tch mar.tch --table wear.csv --before 0.998") == printed("""
+  run_in(quarter, () => {
+    expect run_command("life winter.tch spring.tch --table wear.csv --before 0.998") == printed("""
       Sensor    HP-7
       Period    2026-01-01T00:00:00Z to 2026-03-27T00:00:00Z
       Readings  9
@@ -1340,14 +1345,14 @@ test "the wear that's likely in gaps can use up a pipe" with scenarios {
 }
 
 test "a date is given up to 36500 days ahead, even after the year 9999" with scenarios {
-  with_quarter(() => {
+  run_in(empty, () => {
     write_file(
       "far.csv",
       "sensor,time,celsius\nHP-7,9999-12-30T12:00:00Z,20\nHP-7,9999-12-31T12:00:00Z,540\n",
     )
 
     write_file("wear.csv", "up_to,wear\n600,2\n")
-    expect run_command("count far.csv --interval 24h -o far.tch") == CommandResult {}
+    expect count_block("far", 24h) == CommandResult {}
     (limit, left) = each(
       ("1.5", "0, until 9999-12-31"),
       ("61", "60, until 10000-02-29"),
@@ -1380,7 +1385,7 @@ test "life prints what the planners' rules give, or refuses as wear does" (
 ) with scenarios {
   // With ticks of a day, the watched time falls on both sides of 7 days.
   tick = each(1m, 24h)
-  scenarios.run(main, autostart: false, () => {
+  run_in(empty, () => {
     blocks = count_blocks([first] + later, tick)
     lines = blocks.flat_map(block_lines => block_lines)
     case = lives.Case { blocks, weights: wear_tables.table_for(lines, table_plan).rising(), plan }
@@ -1402,7 +1407,7 @@ test "whatever the wears, no row is negative or changed by a later one, and they
   wears: [wear.Weight; 4],
 ) with scenarios {
   [a, b, c, d] = wears.sorted() else panic("there are four")
-  scenarios.run(main, autostart: false, () => {
+  run_in(empty, () => {
     count = count_blocks([first] + later).size
     write_file("wear.csv", "up_to,wear\n1,{a}\n3,{b}\n1000,{c}\n6000,{d}\n")
     rows = life_rows("{shuffled_names(count)} --table wear.csv")
@@ -1425,45 +1430,39 @@ test "whatever the wears, no row is negative or changed by a later one, and they
 }
 
 // January swings every day, and February's sensor dies after its first reading.
-const troubled: [(Str, [u8])] = [
-  (
-    "jan.csv",
-    """
-      sensor,time,celsius
-      HP-7,2026-01-22T23:00:00Z,20
-      HP-7,2026-01-23T23:00:00Z,540
-      HP-7,2026-01-24T23:00:00Z,20
-      HP-7,2026-01-25T23:00:00Z,540
-      HP-7,2026-01-26T23:00:00Z,20
-      HP-7,2026-01-27T23:00:00Z,540
-      HP-7,2026-01-28T23:00:00Z,20
-      HP-7,2026-01-29T23:00:00Z,540
-      HP-7,2026-01-30T23:00:00Z,20
-      HP-7,2026-01-31T23:00:00Z,540
+const troubled = Folder {
+  files: [
+    (
+      "busy.csv",
+      """
+        sensor,time,celsius
+        HP-7,2026-01-22T23:00:00Z,20
+        HP-7,2026-01-23T23:00:00Z,540
+        HP-7,2026-01-24T23:00:00Z,20
+        HP-7,2026-01-25T23:00:00Z,540
+        HP-7,2026-01-26T23:00:00Z,20
+        HP-7,2026-01-27T23:00:00Z,540
+        HP-7,2026-01-28T23:00:00Z,20
+        HP-7,2026-01-29T23:00:00Z,540
+        HP-7,2026-01-30T23:00:00Z,20
+        HP-7,2026-01-31T23:00:00Z,540
 
-      """,
-  ),
-  (
-    "feb.csv",
-    """
-      sensor,time,celsius
-      HP-7,2026-02-01T00:00:00Z,540
-      HP-7,2026-02-15T00:00:00Z,
-      HP-7,2026-02-28T23:00:00Z,
+        """,
+    ),
+    (
+      "dying.csv",
+      """
+        sensor,time,celsius
+        HP-7,2026-02-01T00:00:00Z,540
+        HP-7,2026-02-15T00:00:00Z,
+        HP-7,2026-02-28T23:00:00Z,
 
-      """,
-  ),
-  ("wear.csv", "up_to,wear\n10,0\n100,1e-6\n600,0.001\n"),
-]
-
-fn with_troubled(scene: fn()) {
-  scenarios.run(main, autostart: false, files: troubled, () => {
-    for month in ["jan", "feb"] {
-      expect run_command("count {month}.csv --interval 24h -o {month}.tch") == CommandResult {}
-    }
-
-    scene()
-  })
+        """,
+    ),
+    ("wear.csv", "up_to,wear\n10,0\n100,1e-6\n600,0.001\n"),
+  ],
+  counted: ["busy", "dying"],
+  interval: 24h,
 }
 
 test "one watched hour in a month gives no rate, but nine watched days do" with scenarios {
@@ -1472,8 +1471,8 @@ test "one watched hour in a month gives no rate, but nine watched days do" with 
     ("", "0.1816589862, since 2026-01-22T23:00:00Z", "1972, until 2031-07-24"),
   )
 
-  with_troubled(() => {
-    expect run_command("life jan.tch feb.tch --table wear.csv{option}") == printed("""
+  run_in(troubled, () => {
+    expect run_command("life busy.tch dying.tch --table wear.csv{option}") == printed("""
       Sensor    HP-7
       Period    2026-01-22T23:00:00Z to 2026-02-28T23:00:00Z
       Readings  11
@@ -1508,8 +1507,8 @@ const frozen_march = "mar.csv: the logger may be frozen, since it read 540.00 °
   + " from 2026-03-01T06:00:00Z to 2026-03-01T18:00:00Z"
 
 test "12 hours of one temperature get a warning, and still count as watched" with scenarios {
-  scenarios.run(main, autostart: false, files: [("mar.csv", steady_march)], () => {
-    expect run_command("count mar.csv --interval 6h -o mar.tch") == warned([frozen_march])
+  run_in(Folder { files: [("mar.csv", steady_march)] }, () => {
+    expect count_block("mar", 6h) == warned([frozen_march])
     expect run_command("show mar.tch").stdout.contains("\nReadings  5\nGaps      0\n")
   })
 }
@@ -1533,7 +1532,7 @@ test "count warns of each frozen or rowless block, in the order given, and saves
   blocks = logs.blocks_of(steadied([first] + later), 4h)
     .map(lines => lines.map(line => logs.Line { ..line, interval }))
   ignored = sim.one_of([0, 53_999, 54_000, 54_001])
-  scenarios.run(main, autostart: false, () => {
+  run_in(empty, () => {
     var given = List<(Text, List<logs.Line>)>()
     for at, lines in blocks {
       write_file("block{at}.csv", logs.csv_of(lines, layout))
@@ -1558,7 +1557,7 @@ test "count warns of each frozen or rowless block, in the order given, and saves
 }
 
 test "a count that fails gives no warning" with scenarios {
-  with_troubled(() => {
+  run_in(example, () => {
     write_file("mar.csv", steady_march)
     write_file("export.csv", "sensor,time,celsius\n")
     write_file("cut.csv", "sensor,time,celsius")
@@ -1573,18 +1572,18 @@ test "a count that fails gives no warning" with scenarios {
 }
 
 test "wear refuses a table that was cut in its last wear" with scenarios {
-  with_troubled(() => {
+  run_in(example, () => {
     write_file("cut.csv", "up_to,wear\n10,0\n100,1e-6\n600,0.00")
     expect run_command("wear jan.tch --table cut.csv") == wear_falls("cut.csv", "600.00")
 
     write_file("whole.csv", "up_to,wear\n10,0\n100,1e-6\n600,0.001")
-    expect run_command("wear jan.tch --table whole.csv").stdout.ends_with(" 0.0045\n")
+    expect run_command("wear jan.tch --table whole.csv").stdout.ends_with(" 0.001001\n")
   })
 }
 
 test "wherever a table is cut, wear and life both take it or both refuse it" with scenarios {
   whole = "up_to,wear\r\n10,0\r\n100,1e-6\r\n530,\"0.001\"\r\n600,0.0025\r\n"
-  with_troubled(() => {
+  run_in(example, () => {
     for size in 0..=whole.size {
       write_file("cut.csv", whole.bytes[..size])
       expect_same_verdict("jan.tch --table cut.csv")
@@ -1593,19 +1592,19 @@ test "wherever a table is cut, wear and life both take it or both refuse it" wit
 }
 
 test "a block with no rows gets a warning, and can't be counted alone" with scenarios {
-  with_troubled(() => {
+  run_in(example, () => {
     write_file("export.csv", "sensor,time,celsius\n\n")
-    expect run_command("count jan.csv export.csv --interval 24h -o both.tch")
+    expect run_command("count jan.csv export.csv --interval 1h -o both.tch")
       == warned(["export.csv: it has no rows, so it adds nothing"])
     expect read_file_bytes("both.tch") == read_file_bytes("jan.tch")
 
-    expect run_command("count export.csv --interval 24h -o out") == failure(1, "there are no rows")
+    expect run_command("count export.csv --interval 1h -o out") == failure(1, "there are no rows")
     expect read_file_bytes("out") is none
   })
 }
 
 test "a wear table whose header names wear twice is refused with the header's line" with scenarios {
-  with_troubled(() => {
+  run_in(example, () => {
     write_file("header.csv", "up_to,wear,wear \n600,0.001,0.002\n")
     expect run_command("{each("wear", "life")} jan.tch --table header.csv")
       == failure(1, "header.csv: two columns have the same name, on line 1")
@@ -1639,7 +1638,7 @@ test "a name that's given twice is refused with the header's line, in a table or
   blank_lines: BlankLines,
 ) with scenarios {
   line = blank_lines + 1
-  with_troubled(() => {
+  run_in(example, () => {
     // A table's header is checked first, whatever is below it.
     bands = sim.one_of(["", "600,600,600\n", "\n,,\n600,600,600", "x,x,x\n", "600\n", "\"\n"])
     write_file("table.csv", repeating_header(["up_to", "wear"], paddings, blank_lines) + bands)
