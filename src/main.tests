@@ -1,9 +1,9 @@
 // These tests run the real main on a simulated machine.
 import codec
+import sim
 import server/scenarios {
   CommandResult, check_all_or_nothing, check_concurrent, read_file_bytes, run_command, write_file,
 }
-import sim
 import ./lives
 import ./logs
 import ./wear_tables
@@ -11,7 +11,7 @@ import ./wear_tables
 // The files that a test starts with. Each name in `counted` is a block that has been counted too.
 data Folder { files: [(Str, [u8])] = [], counted: [Str] = [], interval: Duration = 1h }
 
-fn run_in(folder: Folder, scene: fn()) {
+pub fn run_in(folder: Folder, scene: fn()) {
   scenarios.run(main, autostart: false, files: folder.files, () => {
     for name in folder.counted {
       expect count_block(name, folder.interval) == CommandResult {}
@@ -21,9 +21,9 @@ fn run_in(folder: Folder, scene: fn()) {
   })
 }
 
-const empty = Folder {}
+pub const empty = Folder {}
 
-const january = """
+pub const january = """
   sensor,time,celsius
   HP-7,2026-01-31T19:00:00Z,20
   HP-7,2026-01-31T20:00:00Z,540
@@ -33,7 +33,7 @@ const january = """
 
   """
 
-const february = """
+pub const february = """
   sensor,time,celsius
   HP-7,2026-02-01T00:00:00Z,40
   HP-7,2026-02-01T01:00:00Z,
@@ -43,18 +43,18 @@ const february = """
   """
 
 // The README's example.
-const example = Folder {
+pub const example = Folder {
   files: [("jan.csv", january), ("feb.csv", february)],
   counted: ["jan", "feb"],
 }
 
-fn printed(stdout: Text) -> CommandResult { CommandResult { stdout } }
+pub fn printed(stdout: Text) -> CommandResult { CommandResult { stdout } }
 
 fn warned(warnings: [Text]) -> CommandResult {
   CommandResult { stderr: warnings.map(warning => "cycles: warning: {warning}\n").join("") }
 }
 
-fn failure(exit_code: Int, message: Str) -> CommandResult {
+pub fn failure(exit_code: Int, message: Str) -> CommandResult {
   CommandResult { exit_code, stderr: "cycles: {message}\n" }
 }
 
@@ -79,12 +79,12 @@ fn wear_falls(name: Str, up_to: Str) -> CommandResult {
 }
 
 // Counts NAME.csv into NAME.tch.
-fn count_block(name: Str, interval: Duration) -> CommandResult {
+pub fn count_block(name: Str, interval: Duration) -> CommandResult {
   run_command("count {name}.csv --interval {interval} -o {name}.tch")
 }
 
 // Writes these lines to NAME.csv, and counts that.
-fn count_lines(
+pub fn count_lines(
   name: Str,
   lines: [logs.Line],
   layout: logs.Layout = logs.Layout {},
@@ -100,7 +100,7 @@ fn life_rows(arguments: Str) -> List<List<Text>> {
   rows.lines()[1..].map(line => line.words().map(cell => "{cell}"))
 }
 
-fn shuffled<T: Copy>(items: [T]) -> List<T> {
+pub fn shuffled<T: Copy>(items: [T]) -> List<T> {
   var result = List<T>()
   for at, item in items { result.insert(Sim.below(at + 1), item) }
   result
@@ -109,98 +109,6 @@ fn shuffled<T: Copy>(items: [T]) -> List<T> {
 // The names block0, block1 and so on, in any order.
 fn shuffled_names(count: Int, extension: Str = "tch") -> Text {
   shuffled(List.filled_by(count, at => "block{at}.{extension}")).join(" ")
-}
-
-test "show prints what count found" with scenarios {
-  run_in(example, () => {
-    expect run_command("show jan.tch") == printed("""
-      Sensor    HP-7
-      Period    2026-01-31T19:00:00Z to 2026-01-31T23:00:00Z
-      Readings  5
-      Gaps      0
-
-      Swing °C  Cycles
-         19.50       1
-
-      Unpaired °C  20.00 540.00 300.00
-
-      """)
-  })
-}
-
-test "joined months have the cycle that spans them, and the same bytes as one run" with scenarios {
-  run_in(example, () => {
-    write_file("both.csv", january + february.trim_prefix("sensor,time,celsius\n"))
-    expect run_command("count both.csv --interval 1h -o run.tch") == CommandResult {}
-    expect run_command("count feb.csv jan.csv --interval 1h -o blocks.tch") == CommandResult {}
-    expect run_command("join {each("jan.tch feb.tch", "feb.tch jan.tch")} -o year.tch")
-      == CommandResult {}
-    expect read_file_bytes("year.tch") == read_file_bytes("run.tch")
-    expect read_file_bytes("blocks.tch") == read_file_bytes("run.tch")
-    expect run_command("show year.tch") == printed("""
-      Sensor    HP-7
-      Period    2026-01-31T19:00:00Z to 2026-02-01T04:00:00Z
-      Readings  8
-      Gaps      1
-                2026-02-01T00:00:00Z to 2026-02-01T03:00:00Z (3h0m0s)
-
-      Swing °C  Cycles
-         19.50       1
-        500.00       1
-
-      Unpaired °C  20.00 545.00 200.00
-
-      """)
-  })
-}
-
-test "a missing month is a gap in every later summary, and can't be slipped in" with scenarios {
-  run_in(example, () => {
-    write_file("mar.csv", "sensor,time,celsius\nHP-7,2026-03-01T00:00:00Z,20\n")
-    write_file("next.csv", "sensor,time,celsius\nHP-7,2026-03-01T01:00:00Z,20\n")
-    expect run_command("count jan.csv mar.csv --interval 1h -o q1.tch") == CommandResult {}
-    expect count_block("next", 1h) == CommandResult {}
-    expect run_command("join q1.tch next.tch -o year.tch") == CommandResult {}
-    expect run_command("show year.tch").stdout
-      .contains("2026-01-31T23:00:00Z to 2026-03-01T00:00:00Z (673h0m0s)")
-    expect run_command("join year.tch feb.tch -o out") == failure(
-      1,
-      "year.tch and feb.tch overlap: 2026-01-31T19:00:00Z to 2026-03-01T01:00:00Z"
-        + " and 2026-02-01T00:00:00Z to 2026-02-01T04:00:00Z",
-    )
-  })
-}
-
-test "a repeated month and another sensor are refused, and nothing is saved" with scenarios {
-  run_in(example, () => {
-    write_file("other.csv", february.replace("HP-7", "HP-8"))
-    expect count_block("other", 1h) == CommandResult {}
-    expect run_command("join other.tch jan.tch -o out")
-      == failure(1, "jan.tch and other.tch are from different sensors: HP-7 and HP-8")
-    expect run_command("count jan.csv other.csv --interval 1h -o out").exit_code == 1
-    expect run_command("count jan.csv jan.csv --interval 1h -o out").exit_code == 1
-    expect run_command("join jan.tch feb.tch jan.tch -o out").stderr
-      .contains("jan.tch and jan.tch overlap")
-    expect run_command("join -o out").exit_code == 2
-    expect read_file_bytes("out") is none
-  })
-}
-
-test "a sensor's whole name is kept and compared, and can't add a line to a report" with scenarios {
-  run_in(example, () => {
-    name = "Kessel 2 Süd {"x".repeat(5000)}"
-    write_file("a.csv", january.replace("HP-7", "{name}a"))
-    write_file("b.csv", february.replace("HP-7", "{name}b"))
-    expect count_block("a", 1h) == CommandResult {}
-    expect run_command("show a.tch").stdout.starts_with("Sensor    {name}a\nPeriod ")
-    expect run_command("count a.csv b.csv --interval 1h -o out").stderr
-      .contains("are from different sensors")
-
-    write_file("sly.csv", february.replace("HP-7", "\"HP-7\rGaps      0\""))
-    expect count_block("sly", 1h) == CommandResult {}
-    expect run_command("show sly.tch").stdout
-      .starts_with("Sensor    HP-7\u{fffd}Gaps      0\nPeriod ")
-  })
 }
 
 test "wear weights each band, and shows the gaps" with scenarios {
@@ -347,21 +255,6 @@ test "whatever a readable file holds, it's either used or refused with exit code
   })
 }
 
-test "a bad block is refused, and nothing is saved" with scenarios {
-  run_in(example, () => {
-    write_file("hot.csv", january.replace("540", "9999"))
-    write_file("empty.csv", "sensor,time,celsius\n")
-    expect run_command("count hot.csv --interval 1h -o out")
-      == failure(1, "hot.csv: line 3: expected a temperature from -273.15 to 5000")
-    expect run_command("count empty.csv --interval 1h -o out") == failure(1, "there are no rows")
-    expect run_command("count lost.csv --interval 1h -o out")
-      == failure(2, "lost.csv: no such file or folder")
-    expect run_command("count jan.csv --interval 0s -o out").exit_code == 2
-    expect run_command("count jan.csv -o out").exit_code == 2
-    expect read_file_bytes("out") is none
-  })
-}
-
 // January was copied while it was being written, so this lacks its last temperature, 540.
 const unfinished_january = """
   sensor,time,celsius
@@ -448,19 +341,6 @@ test "a wear table with ditto marks is refused" with scenarios {
     )
 
     expect run_command("wear jan.tch --table ditto.csv") == open_quote("ditto.csv", 3)
-  })
-}
-
-test "a leap second is the next day's midnight, so a block can't have both" with scenarios {
-  run_in(example, () => {
-    leap = "sensor,time,celsius\nHP-7,2016-12-31T23:59:60Z,530\n"
-    write_file("both.csv", "{leap}HP-7,2017-01-01T00:00:00Z,531\n")
-    expect run_command("count both.csv --interval 1h -o leap.tch")
-      == failure(1, "both.csv: line 3: the time isn't after the reading before it")
-
-    write_file("leap.csv", leap)
-    expect count_block("leap", 1h) == CommandResult {}
-    expect run_command("show leap.tch").stdout.contains("Period    2017-01-01T00:00:00Z to ")
   })
 }
 
@@ -775,36 +655,6 @@ test "only count takes --ignore" with scenarios {
   })
 }
 
-test "every summary shows the period, gaps and cycles of its rows" (
-  first: logs.Step,
-  later: List<logs.Step>,
-  layout: logs.Layout,
-) with scenarios {
-  blocks = logs.blocks_of([first] + later)
-  run_in(empty, () => {
-    var lines = List<logs.Line>()
-    for at, block_lines in blocks {
-      expect count_lines("block{at}", block_lines, layout) == CommandResult {}
-      expect run_command("show block{at}.tch") == printed(logs.contents_of(block_lines))
-
-      lines.extend(block_lines)
-      earlier = if at == 0 { "" } else { " total{at - 1}.tch" }
-      expect run_command("join block{at}.tch{earlier} -o total{at}.tch") == CommandResult {}
-      expect run_command("show total{at}.tch") == printed(logs.contents_of(lines))
-    }
-
-    expect count_lines("run", lines) == CommandResult {}
-    expect read_file_bytes("total{blocks.size - 1}.tch") == read_file_bytes("run.tch")
-
-    // Empty rows change no count or unpaired point, as the model ignores them there.
-    readings = lines.filter(line => line.is_reading())
-    if not readings.is_empty() {
-      expect count_lines("readings", readings) == CommandResult {}
-      expect run_command("show readings.tch") == printed(logs.contents_of(readings))
-    }
-  })
-}
-
 type FalseHundredths = Int where -100_000_000 <= it <= 100_000_000
 
 test "ignored readings are missed ones, and all the others count" (
@@ -923,38 +773,6 @@ test "a file's notes change nothing, unless one is left open, which is refused w
   })
 }
 
-test "summaries with different intervals can be joined in any grouping and order" (
-  first: logs.Step,
-  later: List<logs.Step>,
-) with scenarios {
-  blocks = logs.blocks_of([first] + later).map(lines => {
-    interval = sim.one_of([1m, 2m, 3m])
-    lines.map(line => logs.Line { ..line, interval })
-  })
-
-  run_in(empty, () => {
-    var names = List<Text>()
-    for at, lines in blocks {
-      expect count_lines("block{at}", lines) == CommandResult {}
-      names.push("block{at}.tch")
-    }
-
-    // Each round joins two or more neighbors, until one summary is left.
-    while names.size > 1 {
-      start = Sim.below(names.size - 1)
-      end = start + 2 + Sim.below(names.size - start - 1)
-      given = shuffled(names[start..end])
-      joined = "joined{names.size}.tch"
-      expect run_command("join {given.join(" ")} -o {joined}") == CommandResult {}
-      names.remove_range(start, end)
-      names.insert(start, joined)
-    }
-
-    expect run_command("show {names[0]}")
-      == printed(logs.contents_of(blocks.flat_map(lines => lines)))
-  })
-}
-
 fn expect_same_verdict(arguments: Str) {
   (of_wear, of_life) = (run_command("wear {arguments}"), run_command("life {arguments}"))
   expect of_wear.exit_code == of_life.exit_code and of_wear.stderr == of_life.stderr
@@ -982,29 +800,6 @@ test "wear shows each band's wear, the totals and the gaps, or refuses the table
     }
 
     expect_same_verdict("run.tch --table wear.csv")
-  })
-}
-
-test "no row is combined with a period that it's in, or with another sensor" (
-  first: logs.Step,
-  later: List<logs.Step>,
-) with scenarios {
-  lines = logs.lines_of([first] + later)
-  last = lines[lines.size - 1]
-  heat = sim.one_of(lines).heat
-  repeated = logs.Line { time: sim.one_of(lines).time, heat }
-  foreign = logs.Line { sensor: "other", time: last.time + 1m, heat }
-  run_in(empty, () => {
-    expect count_lines("good", lines) == CommandResult {}
-    for (name, stray, reason) in [
-      ("repeated", repeated, "overlap"),
-      ("foreign", foreign, "sensors"),
-    ] {
-      expect count_lines("mixed", lines + [stray]).stderr.contains("line {lines.size + 2}: ")
-      expect count_lines(name, [stray]) == CommandResult {}
-      expect run_command("join good.tch {name}.tch -o mixed.tch").stderr.contains(reason)
-      expect read_file_bytes("mixed.tch") is none
-    }
   })
 }
 
