@@ -58,16 +58,12 @@ pub fn failure(exit_code: Int, message: Str) -> CommandResult {
   CommandResult { exit_code, stderr: "cycles: {message}\n" }
 }
 
-fn cut_short(name: Str, line: Int) -> CommandResult {
+pub fn cut_short(name: Str, line: Int) -> CommandResult {
   failure(
     1,
     "{name}: line {line}: it has no line ending, so the file may be cut short."
       + " If the file is whole, adding one will do",
   )
-}
-
-fn open_quote(name: Str, line: Int) -> CommandResult {
-  failure(1, "{name}: line {line}: a quote isn't closed on the line where it opens")
 }
 
 fn off_table(name: Str, swing: Str) -> CommandResult {
@@ -251,176 +247,6 @@ test "whatever a readable file holds, it's either used or refused with exit code
     } else {
       expect outcome.exit_code == 1 and outcome.stderr.starts_with("cycles: {name}: ")
       expect outcome.stdout == "" and read_file_bytes("out") is none
-    }
-  })
-}
-
-// January was copied while it was being written, so this lacks its last temperature, 540.
-const unfinished_january = """
-  sensor,time,celsius
-  HP-7,2026-01-31T21:00:00Z,20
-  HP-7,2026-01-31T22:00:00Z,540
-  HP-7,2026-01-31T23:00:00Z,
-  """
-
-const noted_february = "sensor,time,celsius,note\r\n"
-  + "HP-7,2026-02-01T00:00:00Z,540,\"steady, full load\"\r\n"
-  + "HP-7,2026-02-01T01:00:00Z,\"300\",\"6\"\" valve shut\"\r\n"
-
-test "a block that's cut in its last temperature is refused, even beside a good one"
-    with scenarios {
-  run_in(Folder { files: [("feb.csv", noted_february)] }, () => {
-    write_file("cut.csv", unfinished_january + each("", "54", "540", "540\r"))
-    blocks = each("cut.csv", "cut.csv feb.csv", "feb.csv cut.csv")
-    expect run_command("count {blocks} --interval 1h -o out") == cut_short("cut.csv", 4)
-    expect read_file_bytes("out") is none
-  })
-}
-
-test "that block is counted once it's whole, and so are quoted cells on one line" with scenarios {
-  run_in(Folder { files: [("feb.csv", noted_february)] }, () => {
-    write_file("jan.csv", "{unfinished_january}540\n")
-    write_file(
-      "wear.csv",
-      "up_to,wear,note\n10,0,\"noise, no wear\"\n100,1e-6,\n300,0.0001,\n600,0.001,cold start",
-    )
-
-    expect run_command("count jan.csv feb.csv --interval 1h -o both.tch") == CommandResult {}
-    expect run_command("wear both.tch --table wear.csv") == printed("""
-      Sensor    HP-7
-      Period    2026-01-31T21:00:00Z to 2026-02-01T01:00:00Z
-      Readings  5
-      Gaps      0
-
-      Up to °C  Cycles  Unfinished    Wear
-         10.00       0           0       0
-        100.00       0           0       0
-        300.00       0           1   5e-05
-        600.00       0           1  0.0005
-
-      Wear from cycles             0
-      Wear from unfinished swings  0.00055
-      Total wear                   0.00055
-
-      """)
-  })
-}
-
-test "a block with ditto marks is refused, even beside a good one" with scenarios {
-  run_in(example, () => {
-    write_file(
-      "ditto.csv",
-      """
-        sensor,time,celsius,note
-        HP-7,2026-01-01T00:00:00Z,540,trip
-        HP-7,2026-01-01T00:10:00Z,500,"
-        HP-7,2026-01-01T00:20:00Z,200,"
-        HP-7,2026-01-01T00:30:00Z,540,
-
-        """,
-    )
-
-    blocks = each("ditto.csv", "feb.csv ditto.csv")
-    expect run_command("count {blocks} --interval 1h -o out") == open_quote("ditto.csv", 3)
-    expect read_file_bytes("out") is none
-  })
-}
-
-test "a block's header can't have a name of two lines" with scenarios {
-  run_in(example, () => {
-    write_file("head.csv", "sensor,time,celsius,\"shift\nnote\"\nHP-7,2026-01-01T00:00:00Z,540,\n")
-    expect run_command("count head.csv --interval 1h -o out") == open_quote("head.csv", 1)
-  })
-}
-
-test "a wear table with ditto marks is refused" with scenarios {
-  run_in(example, () => {
-    write_file(
-      "ditto.csv",
-      "up_to,wear,note\n10,0,from the maker\n100,1e-6,\"\n300,0.0001,\"\n600,0.001,cold start\n",
-    )
-
-    expect run_command("wear jan.tch --table ditto.csv") == open_quote("ditto.csv", 3)
-  })
-}
-
-// Counts the start of a good block, as if the rest hadn't been written yet.
-fn expect_refusal_unless_at_line_end(start: [u8]) {
-  if start.ends_with("\n") { return }
-  write_file("cut.csv", start)
-  expect run_command("count cut.csv --interval 1h -o out")
-    == cut_short("cut.csv", start.count(byte => byte == '\n') + 1)
-  expect read_file_bytes("out") is none
-}
-
-test "any block that's cut inside a line is refused, with that line" (
-  first: logs.Step,
-  later: List<logs.Step>,
-  layout: logs.Layout,
-) with scenarios {
-  whole = logs.csv_of(logs.lines_of([first] + later), layout)
-  run_in(empty, () => {
-    expect_refusal_unless_at_line_end(whole.bytes[..1 + Sim.below(whole.size)])
-  })
-}
-
-test "a cut is found at every byte of every kind of line" with scenarios {
-  whole = [
-    "\u{feff}sensor,time,celsius,note",
-    "Süd,2026-01-01T00:00:00Z,540,\"6\"\" valve, 20 °C\"",
-    "",
-    ",,,",
-    "Süd,2026-01-01T01:00:00Z,,",
-    "",
-  ].join(each("\n", "\r\n"))
-  run_in(empty, () => {
-    for size in 1..=whole.size { expect_refusal_unless_at_line_end(whole.bytes[..size]) }
-    write_file("whole.csv", whole)
-    expect run_command("count whole.csv --interval 1h -o out") == CommandResult {}
-  })
-}
-
-table Note     | cell: Str          | is_left_open: Bool {
-  empty        | ""                 | false
-  plain        | "trip"             | false
-  empty_quoted | `""`               | false
-  with_comma   | `"steady, full"`   | false
-  with_inches  | `"6"" valve, 8"""` | false
-  ditto        | `"`                | true
-  unclosed     | `"valve 6""`       | true
-  two_lines    | "\"open,\nshut\""  | true
-}
-
-test "a file's notes change nothing, unless one is left open, which is refused with its line" (
-  notes: [Note; 4],
-  is_note_first: Bool,
-  has_blank_lines: Bool,
-  has_carriage_returns: Bool,
-) with scenarios {
-  (command, rows) = each(
-    ("count in.csv --interval 1h -o out", january.lines().first_items(4).map(row => "{row}")),
-    ("wear jan.tch --table in.csv", ["up_to,wear", "100,1e-6", "300,0.0001", "600,0.001"]),
-  )
-
-  ending = if has_carriage_returns { "\r\n" } else { "\n" }
-  var noted = "", first_open: Int? = none
-  for at, note in notes {
-    if has_blank_lines { noted.add(ending) }
-    if note.is_left_open and first_open is none { first_open = noted.count("\n") + 1 }
-    noted.add(if is_note_first { "{note.cell},{rows[at]}" } else { "{rows[at]},{note.cell}" })
-    noted.add(ending)
-  }
-
-  run_in(example, () => {
-    write_file("in.csv", noted)
-    outcome = run_command(command)
-    if first_open is some(line) {
-      expect outcome == open_quote("in.csv", line) and read_file_bytes("out") is none
-    } else {
-      write_file("in.csv", "{rows.join("\n")}\n")
-      expect outcome.exit_code == 0
-      expect outcome == run_command(command.replace("-o out", "-o plain"))
-      expect read_file_bytes("out") == read_file_bytes("plain")
     }
   })
 }
