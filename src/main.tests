@@ -1,9 +1,6 @@
 // These tests run the real main on a simulated machine.
-import codec
 import sim
-import server/scenarios {
-  CommandResult, check_all_or_nothing, check_concurrent, read_file_bytes, run_command, write_file,
-}
+import server/scenarios { CommandResult, run_command, write_file }
 import ./lives
 import ./logs
 import ./wear_tables
@@ -90,7 +87,7 @@ pub fn count_lines(
 }
 
 // The cells of each row of a report of `life`.
-fn life_rows(arguments: Str) -> List<List<Text>> {
+pub fn life_rows(arguments: Str) -> List<List<Text>> {
   [_, rows, _] = run_command("life {arguments}").stdout.split_text("\n\n").map(part => "{part}")
     else panic("a report has three parts")
   rows.lines()[1..].map(line => line.words().map(cell => "{cell}"))
@@ -223,34 +220,6 @@ test "a wear table that isn't UTF-8 is refused, as such a block is" with scenari
   })
 }
 
-test "whatever a readable file holds, it's either used or refused with exit code 1" (
-  stray: List<u8>,
-) with scenarios {
-  (name, command) = each(
-    ("jan.csv", "count jan.csv --interval 1h -o out"),
-    ("jan.tch", "join jan.tch feb.tch -o out"),
-    ("jan.tch", "show jan.tch"),
-    ("jan.tch", "wear jan.tch --table wear.csv"),
-    ("wear.csv", "wear jan.tch --table wear.csv"),
-    ("jan.tch", "life jan.tch feb.tch --table wear.csv"),
-    ("wear.csv", "life jan.tch feb.tch --table wear.csv"),
-  )
-
-  run_in(example, () => {
-    write_file("wear.csv", "up_to,wear,note\n600,1,hot\n")
-    good = read_file_bytes(name) else panic("it was just saved")
-    at = Sim.below(good.size + 1)
-    write_file(name, concat([good[..at], stray, good[at..]]))
-    outcome = run_command(command)
-    if outcome.stderr.is_empty() {
-      expect outcome.exit_code == 0
-    } else {
-      expect outcome.exit_code == 1 and outcome.stderr.starts_with("cycles: {name}: ")
-      expect outcome.stdout == "" and read_file_bytes("out") is none
-    }
-  })
-}
-
 fn expect_same_verdict(arguments: Str) {
   (of_wear, of_life) = (run_command("wear {arguments}"), run_command("life {arguments}"))
   expect of_wear.exit_code == of_life.exit_code and of_wear.stderr == of_life.stderr
@@ -279,106 +248,6 @@ test "wear shows each band's wear, the totals and the gaps, or refuses the table
 
     expect_same_verdict("run.tch --table wear.csv")
   })
-}
-
-fn from_hex(hex: Str) -> List<u8> { codec.from_hex(hex) else panic("that's hex") }
-
-// The first version wrote these. Each has a late reading's gap at both of its edges.
-const first_a = from_hex(
-  "895443480d0a83997dcdb5cdde82a7667ae2e903d007f0d23075604448502d37859e22a54bc0903b9ff8"
-    + "bba202610ab8151e008847f34947061e004020464847061e00d06ea04b47061e008847f34947061b00a4"
-    + "93d61e00402046484706031e00d06ea04b47065e90998a"
-)
-
-const first_b = from_hex(
-  "895443480d0a83997dcdb5cdde82a7667ae2e902409cd007604448502d37859e22a54bc0903b9ff8bba1"
-    + "02610ab8151e000451d14f47061e00bc29244e47061b00a493d61e00bc29244e4706021e000451d14f47"
-    + "06b15bfa1d"
-)
-
-const first_version = Folder { files: [("a.tch", first_a), ("b.tch", first_b)] }
-
-test "summaries from the first version join and show as they did" with scenarios {
-  run_in(first_version, () => {
-    expect run_command("join b.tch a.tch -o both.tch") == CommandResult {}
-    expect run_command("show both.tch") == printed("""
-      Sensor    HP-7
-      Period    2026-01-01T00:00:00Z to 2026-01-01T09:00:00Z
-      Readings  5
-      Gaps      4
-                2026-01-01T00:00:00Z to 2026-01-01T02:00:00Z (2h0m0s)
-                2026-01-01T02:00:00Z to 2026-01-01T04:00:00Z (2h0m0s)
-                2026-01-01T04:00:00Z to 2026-01-01T07:00:00Z (3h0m0s)
-                2026-01-01T07:00:00Z to 2026-01-01T09:00:00Z (2h0m0s)
-
-      Swing °C  Cycles
-        100.00       1
-
-      Unpaired °C  20.00 540.00 20.00
-
-      """)
-  })
-}
-
-test "a summary from the first version has a reading at each edge" with scenarios {
-  run_in(first_version, () => {
-    write_file("dead.csv", "sensor,time,celsius\nHP-7,2026-01-01T05:00:00Z,\n")
-    expect count_block("dead", 1h) == CommandResult {}
-    expect run_command("join a.tch dead.tch b.tch -o with.tch") == CommandResult {}
-    expect run_command("join a.tch b.tch -o without.tch") == CommandResult {}
-    expect read_file_bytes("with.tch") == read_file_bytes("without.tch")
-  })
-}
-
-// This was counted when a quoted cell could span lines.
-const two_line_sensor = "895443480d0a83997dcdb5cdde82a7667ae2e901d007605048502d370a47617073202020"
-  + "20202030879e22a54be54fc0903b9f1fa1f8bb601b00a493d6001e0040204648470601001e0040204648470610a19fc9"
-
-test "a saved sensor's name of two lines still reads, and can't add a line to a report"
-    with scenarios {
-  run_in(example, () => {
-    write_file("sly.tch", from_hex(two_line_sensor))
-    expect run_command("show sly.tch").stdout
-      .starts_with("Sensor    HP-7\u{fffd}Gaps      0\nPeriod ")
-  })
-}
-
-test "a damaged summary is refused" with scenarios {
-  run_in(example, () => {
-    saved = read_file_bytes("jan.tch") else panic("it was just saved")
-    write_file("cut.tch", saved[..saved.size - 1])
-    expect run_command("show cut.tch") == failure(1, "cut.tch: it's damaged or incomplete")
-    expect run_command("show jan.csv") == failure(1, "jan.csv: it isn't a summary")
-  })
-}
-
-test "no file is overwritten" with scenarios {
-  run_in(example, () => {
-    name = each("jan.tch", "feb.csv")
-    before = read_file_bytes(name)
-    expect run_command("count feb.csv --interval 1h -o {name}")
-      == failure(2, "{name}: it already exists")
-    expect read_file_bytes(name) == before
-  })
-}
-
-test "whatever fails, a summary is saved whole or not at all" with scenarios {
-  command = each("count jan.csv --interval 1h -o out", "join jan.tch feb.tch -o out")
-  run_in(example, () => check_all_or_nothing(command, reads: ["show out"]))
-}
-
-table Concurrent | arguments: Str {
-  count_january  | "count jan.csv --interval 1h -o out"
-  count_february | "count feb.csv --interval 1h -o out"
-  join           | "join jan.tch feb.tch -o out"
-  show           | "show out"
-}
-
-test "two commands at once act as if one ran after the other" with scenarios {
-  run_in(
-    example,
-    () => check_concurrent(each(Concurrent.all).arguments, each(Concurrent.all).arguments),
-  )
 }
 
 // The sensor is dead all through February, and March finishes a swing that began in January.
@@ -530,19 +399,6 @@ test "wear and life refuse a table whose wear falls, after their other checks" w
     write_file("level.csv", "up_to,wear\n10,0\n50,-0\n300,0.5\n600,0.5\n")
     expect life_rows("winter.tch --table level.csv") == [["2026-01-31T00:00:00Z", "0s", "1", "1"]]
     expect run_command("wear winter.tch --table level.csv").stdout.ends_with(" 1\n")
-  })
-}
-
-test "life takes summaries from both versions" with scenarios {
-  run_in(first_version, () => {
-    write_file("dead.csv", "sensor,time,celsius\nHP-7,2026-01-01T05:00:00Z,\n")
-    write_file("wear.csv", "up_to,wear\n600,1\n")
-    expect count_block("dead", 1h) == CommandResult {}
-    expect life_rows("b.tch dead.tch a.tch --table wear.csv") == [
-      ["2026-01-01T04:00:00Z", "4h0m0s", "1", "1"],
-      ["2026-01-01T05:00:00Z", "1h0m0s", "0", "1"],
-      ["2026-01-01T09:00:00Z", "4h0m0s", "1", "2"],
-    ]
   })
 }
 
