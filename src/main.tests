@@ -63,11 +63,11 @@ pub fn cut_short(name: Str, line: Int) -> CommandResult {
   )
 }
 
-fn off_table(name: Str, swing: Str) -> CommandResult {
+pub fn off_table(name: Str, swing: Str) -> CommandResult {
   failure(1, "{name}: no row covers a swing of {swing} °C")
 }
 
-fn wear_falls(name: Str, up_to: Str) -> CommandResult {
+pub fn wear_falls(name: Str, up_to: Str) -> CommandResult {
   failure(1, "{name}: the wear falls at up_to {up_to}, so a growing swing would undo wear")
 }
 
@@ -104,154 +104,13 @@ pub fn shuffled_names(count: Int, extension: Str = "tch") -> Text {
   shuffled(List.filled_by(count, at => "block{at}.{extension}")).join(" ")
 }
 
-test "wear weights each band, and shows the gaps" with scenarios {
-  run_in(example, () => {
-    write_file("wear.csv", "up_to,wear\n10,0\n100,1e-6\n400,0.0001\n600,0.001\n")
-    expect run_command("join jan.tch feb.tch -o year.tch") == CommandResult {}
-    expect run_command("wear year.tch --table wear.csv") == printed("""
-      Sensor    HP-7
-      Period    2026-01-31T19:00:00Z to 2026-02-01T04:00:00Z
-      Readings  8
-      Gaps      1
-                2026-02-01T00:00:00Z to 2026-02-01T03:00:00Z (3h0m0s)
-
-      Up to °C  Cycles  Unfinished    Wear
-         10.00       0           0       0
-        100.00       1           0   1e-06
-        400.00       0           1   5e-05
-        600.00       1           1  0.0015
-
-      Wear from cycles             0.001001
-      Wear from unfinished swings  0.00055
-      Total wear                   0.001551, plus any in the gaps
-
-      """)
-
-    expect run_command("wear jan.tch --table wear.csv").stdout.ends_with(" 0.000551\n")
-  })
-}
-
-test "a wear table from a spreadsheet means the same as a plain one" with scenarios {
-  run_in(example, () => {
-    write_file("plain.csv", "up_to,wear\n100,1e-6\n600,0.001\n")
-    write_file(
-      "sheet.csv",
-      "\u{feff}wear,note, up_to \r\n 1E-06 ,\"small, warm\",100.00\r\n,,\r\n\"0.001\",, 600",
-    )
-
-    plain = run_command("wear jan.tch --table plain.csv").stdout
-    expect plain.ends_with(" 0.001001\n")
-    expect run_command("wear jan.tch --table sheet.csv") == printed(plain)
-  })
-}
-
-test "wear is shown to ten significant digits" with scenarios {
-  run_in(example, () => {
-    write_file("wear.csv", "up_to,wear\n600,0.33333333333333\n")
-    expect run_command("wear jan.tch --table wear.csv").stdout.ends_with("""
-        600.00       1           2  0.6666666667
-
-      Wear from cycles             0.3333333333
-      Wear from unfinished swings  0.3333333333
-      Total wear                   0.6666666667
-
-      """)
-  })
-}
-
-test "a wear that's too large to add up is refused" with scenarios {
-  run_in(example, () => {
-    write_file("wear.csv", "up_to,wear\n600,1e308\n")
-    expect run_command("wear jan.tch --table wear.csv")
-      == failure(1, "wear.csv: wear: must be at most 1e280, on line 2")
-  })
-}
-
-test "a wear of -0 is shown as 0" with scenarios {
-  run_in(example, () => {
-    write_file("wear.csv", "up_to,wear\n600,-0\n")
-    expect run_command("wear jan.tch --table wear.csv").stdout
-      .contains("  600.00       1           2     0\n")
-  })
-}
-
-type Digit = Int where 0 <= it <= 9
-type FloatExponent = Int where -324 <= it <= 308
-
-test "whatever number a table has, each wear that's shown is finite and has no sign" (
-  digit: Digit,
-  exponent: FloatExponent,
-) with scenarios {
-  sign = each("", "-")
-  weight = "{sign}{digit}e{exponent}"
-  run_in(example, () => {
-    write_file("wear.csv", "up_to,wear\n10,{weight}\n600,{weight}\n")
-    outcome = run_command("wear jan.tch --table wear.csv")
-    if sign == "" and exponent < 280 { expect outcome.exit_code == 0 }
-    if outcome.exit_code != 0 { return }
-
-    // Each line of the bands and the totals ends with a wear.
-    (_, some(figures)) = outcome.stdout.cut_text("Wear\n") else panic("the bands have a heading")
-    for line in figures.lines().filter(line => not line.is_empty()) {
-      expect line.words().last() is some(shown)
-        and shown.to_float() is some(amount)
-        and amount.is_finite()
-        and not shown.starts_with("-")
-    }
-  })
-}
-
-test "wear refuses a table that's too short or out of order" with scenarios {
-  run_in(example, () => {
-    write_file("short.csv", "up_to,wear\n500,1\n")
-    write_file("unordered.csv", "up_to,wear\n600,2\n50,1\n")
-    expect run_command("wear jan.tch --table short.csv") == off_table("short.csv", "520.00")
-    expect run_command("wear jan.tch --table unordered.csv")
-      == failure(1, "unordered.csv: up_to must rise, but 50.00 follows 600.00")
-  })
-}
-
-test "a wear table that isn't UTF-8 is refused, as such a block is" with scenarios {
-  run_in(example, () => {
-    // This is how a spreadsheet on Windows saves a degree sign.
-    write_file("wear.csv", concat(["up_to,wear,note\n600,1,up to 600 ", [0xb0], "C\n"]))
-    expect run_command("wear jan.tch --table wear.csv")
-      == failure(1, "wear.csv: it isn't UTF-8 text")
-  })
-}
-
-fn expect_same_verdict(arguments: Str) {
+pub fn expect_same_verdict(arguments: Str) {
   (of_wear, of_life) = (run_command("wear {arguments}"), run_command("life {arguments}"))
   expect of_wear.exit_code == of_life.exit_code and of_wear.stderr == of_life.stderr
 }
 
-test "wear shows each band's wear, the totals and the gaps, or refuses the table as life does" (
-  first: logs.Step,
-  later: List<logs.Step>,
-  plan: wear_tables.Plan,
-) with scenarios {
-  lines = logs.lines_of([first] + later)
-  drawn = wear_tables.table_for(lines, plan)
-  weights = each(drawn, drawn.rising())
-  run_in(empty, () => {
-    expect count_lines("run", lines) == CommandResult {}
-    write_file("wear.csv", weights.csv())
-    outcome = run_command("wear run.tch --table wear.csv")
-    refusals = weights.uncovered(lines).map(swing => off_table("wear.csv", swing))
-    if not refusals.is_empty() {
-      expect refusals.has(outcome)
-    } else if weights.first_fall() is some(up_to) {
-      expect outcome == wear_falls("wear.csv", up_to)
-    } else {
-      expect outcome == printed(weights.report_on(lines))
-    }
-
-    expect_same_verdict("run.tch --table wear.csv")
-  })
-}
-
 // The sensor is dead all through February, and March finishes a swing that began in January.
-const quarter = Folder {
+pub const quarter = Folder {
   files: [
     (
       "winter.csv",
@@ -284,7 +143,7 @@ const quarter = Folder {
 }
 
 // Counts a reading a day into NAME.tch. The first is this many days into 1970.
-fn count_days(name: Str, first_day: Int, degrees: [Int]) {
+pub fn count_days(name: Str, first_day: Int, degrees: [Int]) {
   lines = List.filled_by(degrees.size, at => logs.Line {
     time: Moment.epoch() + 24h * (first_day + at),
     heat: :thousandths(1000 * degrees[at]),
@@ -333,27 +192,6 @@ test "life refuses the summaries that join does, in the same way" with scenarios
   })
 }
 
-test "life refuses the tables that wear does, in the same way" with scenarios {
-  run_in(quarter, () => {
-    write_file("bad.csv", "up_to,wear\n{each("", "600,-1", "600,1\n50,2", "600,\"1", "522,1")}")
-    name = each("bad.csv", "lost.csv")
-    expect run_command("join winter.tch spring.tch -o both.tch") == CommandResult {}
-    outcome = run_command("life winter.tch spring.tch --table {name}")
-    expect outcome.exit_code != 0 and outcome == run_command("wear both.tch --table {name}")
-  })
-}
-
-test "of several swings that are off the table, life names the one that wear does" with scenarios {
-  run_in(quarter, () => {
-    count_days("a", 0, [0, 900, 100, 900])
-    count_days("b", 4, [200, 900])
-    expect run_command("join a.tch b.tch -o both.tch") == CommandResult {}
-    refusal = off_table("wear.csv", "700.00")
-    expect run_command("wear both.tch --table wear.csv") == refusal
-    expect run_command("life a.tch b.tch --table wear.csv") == refusal
-  })
-}
-
 test "an option of life that's out of range exits with 2" with scenarios {
   run_in(quarter, () => {
     for option in [
@@ -382,23 +220,6 @@ test "a growing swing is charged as it grows, however large the total is" with s
     write_file("wear.csv", "up_to,wear\n10,1e-20\n50,3e-20\n500,1e6\n600,1000000.001\n")
     rows = life_rows("a.tch b.tch c.tch d.tch --table wear.csv --before {each("0", "1e280")}")
     expect rows.map(cells => cells[2]) == ["500000", "1e-20", "1.5e-20", "0.0005"]
-  })
-}
-
-test "wear and life refuse a table whose wear falls, after their other checks" with scenarios {
-  run_in(quarter, () => {
-    write_file("slip.csv", "up_to,wear\n50,0\n150,0.00002\n300,0.0002\n600,0.0001\n")
-    expect run_command("life {each("winter.tch spring.tch", "dead.tch")} --table slip.csv")
-      == wear_falls("slip.csv", "600.00")
-    expect run_command("wear winter.tch --table slip.csv") == wear_falls("slip.csv", "600.00")
-
-    write_file("short.csv", "up_to,wear\n50,2\n500,1\n")
-    expect run_command("{each("wear", "life")} winter.tch --table short.csv")
-      == off_table("short.csv", "520.00")
-
-    write_file("level.csv", "up_to,wear\n10,0\n50,-0\n300,0.5\n600,0.5\n")
-    expect life_rows("winter.tch --table level.csv") == [["2026-01-31T00:00:00Z", "0s", "1", "1"]]
-    expect run_command("wear winter.tch --table level.csv").stdout.ends_with(" 1\n")
   })
 }
 
@@ -619,25 +440,5 @@ test "one watched hour in a month gives no rate, but nine watched days do" with 
       Days left       {days_left}
 
       """)
-  })
-}
-
-test "wear refuses a table that was cut in its last wear" with scenarios {
-  run_in(example, () => {
-    write_file("cut.csv", "up_to,wear\n10,0\n100,1e-6\n600,0.00")
-    expect run_command("wear jan.tch --table cut.csv") == wear_falls("cut.csv", "600.00")
-
-    write_file("whole.csv", "up_to,wear\n10,0\n100,1e-6\n600,0.001")
-    expect run_command("wear jan.tch --table whole.csv").stdout.ends_with(" 0.001001\n")
-  })
-}
-
-test "wherever a table is cut, wear and life both take it or both refuse it" with scenarios {
-  whole = "up_to,wear\r\n10,0\r\n100,1e-6\r\n530,\"0.001\"\r\n600,0.0025\r\n"
-  run_in(example, () => {
-    for size in 0..=whole.size {
-      write_file("cut.csv", whole.bytes[..size])
-      expect_same_verdict("jan.tch --table cut.csv")
-    }
   })
 }
