@@ -1,4 +1,5 @@
-// These tests run the real main on a simulated machine.
+// What the tests in scenes/ share. Those run the real main on a simulated machine, and each of
+// their files has one subject.
 import sim
 import server/scenarios { CommandResult, run_command, write_file }
 import ./logs
@@ -43,6 +44,39 @@ pub const example = Folder {
   counted: ["jan", "feb"],
 }
 
+// The sensor is dead all through February, and March finishes a swing that began in January.
+pub const quarter = Folder {
+  files: [
+    (
+      "winter.csv",
+      """
+        sensor,time,celsius
+        HP-7,2026-01-01T00:00:00Z,20
+        HP-7,2026-01-11T00:00:00Z,540
+        HP-7,2026-01-16T00:00:00Z,420
+        HP-7,2026-01-21T00:00:00Z,540
+        HP-7,2026-01-31T00:00:00Z,300
+
+        """,
+    ),
+    ("dead.csv", "sensor,time,celsius\nHP-7,2026-02-10T00:00:00Z,\nHP-7,2026-02-20T00:00:00Z,\n"),
+    (
+      "spring.csv",
+      """
+        sensor,time,celsius
+        HP-7,2026-03-02T00:00:00Z,40
+        HP-7,2026-03-12T00:00:00Z,545
+        HP-7,2026-03-17T00:00:00Z,250
+        HP-7,2026-03-27T00:00:00Z,540
+
+        """,
+    ),
+    ("wear.csv", "up_to,wear\n50,0\n150,0.00002\n300,0.0002\n600,0.001\n"),
+  ],
+  counted: ["winter", "dead", "spring"],
+  interval: 240h,
+}
+
 pub fn printed(stdout: Text) -> CommandResult { CommandResult { stdout } }
 
 pub fn warned(warnings: [Text]) -> CommandResult {
@@ -84,11 +118,28 @@ pub fn count_lines(
   count_block(name, lines[0].interval)
 }
 
+// Counts a reading a day into NAME.tch. The first is this many days into 1970.
+pub fn count_days(name: Str, first_day: Int, degrees: [Int]) {
+  lines = List.filled_by(degrees.size, at => logs.Line {
+    time: Moment.epoch() + 24h * (first_day + at),
+    heat: :thousandths(1000 * degrees[at]),
+    interval: 24h,
+  })
+
+  expect count_lines(name, lines) == CommandResult {}
+}
+
 // The cells of each row of a report of `life`.
 pub fn life_rows(arguments: Str) -> List<List<Text>> {
   [_, rows, _] = run_command("life {arguments}").stdout.split_text("\n\n").map(part => "{part}")
     else panic("a report has three parts")
   rows.lines()[1..].map(line => line.words().map(cell => "{cell}"))
+}
+
+// Expects `wear` and `life` both to take these arguments, or both to refuse them in the same way.
+pub fn expect_same_verdict(arguments: Str) {
+  (of_wear, of_life) = (run_command("wear {arguments}"), run_command("life {arguments}"))
+  expect of_wear.exit_code == of_life.exit_code and of_wear.stderr == of_life.stderr
 }
 
 pub fn shuffled<T: Copy>(items: [T]) -> List<T> {
@@ -100,53 +151,4 @@ pub fn shuffled<T: Copy>(items: [T]) -> List<T> {
 // The names block0, block1 and so on, in any order.
 pub fn shuffled_names(count: Int, extension: Str = "tch") -> Text {
   shuffled(List.filled_by(count, at => "block{at}.{extension}")).join(" ")
-}
-
-pub fn expect_same_verdict(arguments: Str) {
-  (of_wear, of_life) = (run_command("wear {arguments}"), run_command("life {arguments}"))
-  expect of_wear.exit_code == of_life.exit_code and of_wear.stderr == of_life.stderr
-}
-
-// The sensor is dead all through February, and March finishes a swing that began in January.
-pub const quarter = Folder {
-  files: [
-    (
-      "winter.csv",
-      """
-        sensor,time,celsius
-        HP-7,2026-01-01T00:00:00Z,20
-        HP-7,2026-01-11T00:00:00Z,540
-        HP-7,2026-01-16T00:00:00Z,420
-        HP-7,2026-01-21T00:00:00Z,540
-        HP-7,2026-01-31T00:00:00Z,300
-
-        """,
-    ),
-    ("dead.csv", "sensor,time,celsius\nHP-7,2026-02-10T00:00:00Z,\nHP-7,2026-02-20T00:00:00Z,\n"),
-    (
-      "spring.csv",
-      """
-        sensor,time,celsius
-        HP-7,2026-03-02T00:00:00Z,40
-        HP-7,2026-03-12T00:00:00Z,545
-        HP-7,2026-03-17T00:00:00Z,250
-        HP-7,2026-03-27T00:00:00Z,540
-
-        """,
-    ),
-    ("wear.csv", "up_to,wear\n50,0\n150,0.00002\n300,0.0002\n600,0.001\n"),
-  ],
-  counted: ["winter", "dead", "spring"],
-  interval: 240h,
-}
-
-// Counts a reading a day into NAME.tch. The first is this many days into 1970.
-pub fn count_days(name: Str, first_day: Int, degrees: [Int]) {
-  lines = List.filled_by(degrees.size, at => logs.Line {
-    time: Moment.epoch() + 24h * (first_day + at),
-    heat: :thousandths(1000 * degrees[at]),
-    interval: 24h,
-  })
-
-  expect count_lines(name, lines) == CommandResult {}
 }
