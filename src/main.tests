@@ -77,6 +77,35 @@ pub const quarter = Folder {
   interval: 240h,
 }
 
+// January is mostly one gap. A new logger, with its own layout and zones, then watches two days.
+pub const new_logger = Folder {
+  files: [
+    (
+      "old.csv",
+      """
+        sensor,time,celsius
+        HP-7,2026-01-01T00:00:00Z,20
+        HP-7,2026-01-02T00:00:00Z,540
+        HP-7,2026-01-03T00:00:00Z,
+        HP-7,2026-01-31T00:00:00Z,300
+
+        """,
+    ),
+    (
+      "new.csv",
+      """
+        \u{feff}celsius, time, sensor\r
+        40, 2026-02-01T01:00:00+01:00, HP-7\r
+        545.025, 2026-02-01T19:00:00-05:00, HP-7\r
+
+        """,
+    ),
+    ("wear.csv", "up_to,wear\n10,0\n100,1e-6\n400,0.0001\n600,0.001\n"),
+  ],
+  counted: ["old", "new"],
+  interval: 24h,
+}
+
 pub fn printed(stdout: Text) -> CommandResult { CommandResult { stdout } }
 
 pub fn warned(warnings: [Text]) -> CommandResult {

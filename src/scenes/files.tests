@@ -46,7 +46,7 @@ test "no file is overwritten" with scenarios {
   run_in(example, () => {
     name = each("jan.tch", "feb.csv")
     before = read_file_bytes(name)
-    expect run_command("count feb.csv --interval 1h -o {name}")
+    expect run_command("{each("count feb.csv --interval 1h", "join feb.tch")} -o {name}")
       == failure(2, "{name}: it already exists")
     expect read_file_bytes(name) == before
   })

@@ -1,6 +1,6 @@
 // The wear per year and the days left that `life` gives.
 import server/scenarios { CommandResult, run_command, write_file }
-import /src/main { Folder, count_block, empty, printed, quarter, run_in }
+import /src/main { Folder, count_block, empty, new_logger, printed, quarter, run_in }
 
 test "--last takes the rate from the latest rows, or from all if there are fewer" with scenarios {
   run_in(quarter, () => {
@@ -109,6 +109,29 @@ test "one watched hour in a month gives no rate, but nine watched days do" with 
       Wear per year   {per_year}
       Limit           1
       Days left       {days_left}
+
+      """)
+  })
+}
+
+test "only the rows that the rate is taken from need enough watched time" with scenarios {
+  run_in(new_logger, () => {
+    expect run_command("life old.tch new.tch --table wear.csv --last 1") == printed("""
+      Sensor    HP-7
+      Period    2026-01-01T00:00:00Z to 2026-02-02T00:00:00Z
+      Readings  5
+      Gaps      1
+
+                     Up to   In gaps    Added    Total
+      2026-01-31T00:00:00Z  696h0m0s  0.00055  0.00055
+      2026-02-02T00:00:00Z        0s  0.00095   0.0015
+
+      Wear before     0
+      Total wear      0.0015, plus any in the gaps
+      Likely in gaps  0.0145
+      Wear per year   0.173375, since 2026-01-31T00:00:00Z
+      Limit           1
+      Days left       2071, until 2031-10-05
 
       """)
   })

@@ -1,7 +1,36 @@
 // The headers that are refused, in a block or a wear table.
 import sim
 import server/scenarios { run_command, write_file }
-import /src/main { example, failure, run_in }
+import /src/main { count_block, empty, example, failure, run_in }
+
+test "a block that lacks a column is refused on its first row's line, or else on its header's"
+    with scenarios {
+  (rows, reason) = each(
+    ("HP-7,2026-01-01T00:00:00Z,293.15\n", "line 4: the header has no column named celsius"),
+    ("\n,,\n", "line 5: the header has no column named celsius"),
+    ("\n", "line 3: expected a header with sensor, time and celsius"),
+  )
+
+  run_in(empty, () => {
+    write_file("kelvin.csv", "\n\nsensor,time,kelvin\n{rows}")
+    expect count_block("kelvin", 1h) == failure(1, "kelvin.csv: {reason}")
+  })
+}
+
+test "a block's repeated name is refused at once if it's exact, and otherwise after its lines"
+    with scenarios {
+  (last_name, rest, reason) = each(
+    ("time", "HP-7,noon,20,\n", "line 1: two columns have the same name"),
+    (" time", "HP-7,noon,20,\n", "line 2: expected a time with a zone"),
+    (" time", "HP-7,2026", "line 2: it has no line ending"),
+  )
+
+  run_in(empty, () => {
+    write_file("twice.csv", "sensor,time,celsius,{last_name}\n{rest}")
+    outcome = count_block("twice", 1h)
+    expect outcome.exit_code == 1 and outcome.stderr.starts_with("cycles: twice.csv: {reason}")
+  })
+}
 
 test "a wear table whose header names wear twice is refused with the header's line" with scenarios {
   run_in(example, () => {

@@ -3,7 +3,8 @@ import sim
 import server/scenarios { CommandResult, read_file_bytes, run_command, write_file }
 import /src/logs
 import /src/main {
-  count_block, count_lines, empty, example, failure, february, january, printed, run_in, shuffled,
+  count_block, count_lines, empty, example, failure, february, january, new_logger, printed, run_in,
+  shuffled,
 }
 
 test "joined months have the cycle that spans them, and the same bytes as one run" with scenarios {
@@ -27,6 +28,25 @@ test "joined months have the cycle that spans them, and the same bytes as one ru
         500.00       1
 
       Unpaired °C  20.00 545.00 200.00
+
+      """)
+  })
+}
+
+test "two loggers' blocks join, whatever their layouts and zones" with scenarios {
+  run_in(new_logger, () => {
+    expect run_command("join new.tch old.tch -o year.tch") == CommandResult {}
+    expect run_command("show year.tch") == printed("""
+      Sensor    HP-7
+      Period    2026-01-01T00:00:00Z to 2026-02-02T00:00:00Z
+      Readings  5
+      Gaps      1
+                2026-01-02T00:00:00Z to 2026-01-31T00:00:00Z (696h0m0s)
+
+      Swing °C  Cycles
+        500.00       1
+
+      Unpaired °C  20.00 545.02
 
       """)
   })

@@ -1,8 +1,8 @@
 // The wear tables that are taken, and those that `wear` and `life` both refuse.
 import server/scenarios { CommandResult, run_command, write_file }
 import /src/main {
-  count_days, expect_same_verdict, example, failure, life_rows, off_table, printed, quarter, run_in,
-  wear_falls,
+  count_days, example, expect_same_verdict, failure, life_rows, new_logger, off_table, printed,
+  quarter, run_in, wear_falls,
 }
 
 test "a wear table from a spreadsheet means the same as a plain one" with scenarios {
@@ -81,6 +81,13 @@ test "wear and life refuse a table whose wear falls, after their other checks" w
     write_file("level.csv", "up_to,wear\n10,0\n50,-0\n300,0.5\n600,0.5\n")
     expect life_rows("winter.tch --table level.csv") == [["2026-01-31T00:00:00Z", "0s", "1", "1"]]
     expect run_command("wear winter.tch --table level.csv").stdout.ends_with(" 1\n")
+  })
+}
+
+test "a swing that only the join has is named before a fall" with scenarios {
+  run_in(new_logger, () => {
+    write_file("short.csv", "up_to,wear\n100,0.002\n510,0.001\n")
+    expect run_command("life old.tch new.tch --table short.csv") == off_table("short.csv", "525.02")
   })
 }
 
