@@ -1,4 +1,4 @@
-import ./logs
+import ./logs { Digit }
 
 const header = "sensor,time,celsius\n"
 
@@ -48,7 +48,6 @@ test temperature_of {
 }
 
 type Hundredths = Int where -27_315 < it < 500_000
-type Digit = Int where 0 <= it <= 9
 type Repeats = Int where 0 <= it <= 30
 
 test "a temperature is rounded from all of its digits" (

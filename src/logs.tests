@@ -4,7 +4,9 @@ import time
 import ./textbook
 
 // So few levels make ties and plateaus common.
-type Level = Int where 0 <= it <= 5
+pub type Level = Int where 0 <= it <= 5
+
+pub type Digit = Int where 0 <= it <= 9
 
 // Any temperature, with one more digit than is kept.
 type Thousandths = Int where -273_150 <= it <= 5_000_000

@@ -1,15 +1,16 @@
 fn minute(n: Int) -> Moment { Moment.from_seconds(60 * n) }
 
+// A reading, or a missed one, from a logger that should write one a minute.
+pub fn row_at(n: Int, degrees: Int?) -> Row {
+  Row { time: minute(n), temperature: degrees.map(whole => Temperature(whole)), interval: 1m }
+}
+
 // Has a row at each of these minutes, which is a reading unless it's also listed in `empty`.
 fn period_of(minutes: [Int], interval: Interval, empty: [Int] = []) -> Period {
   require minutes.size > 0, every i in 1..minutes.size { minutes[i - 1] < minutes[i] }
 
-  periods = minutes.map(n => Period(Row {
-    time: minute(n),
-    temperature: if empty.has(n) { none } else { 20 },
-    interval,
-  }))
-
+  periods =
+    minutes.map(n => Period(Row { ..row_at(n, if empty.has(n) { none } else { 20 }), interval }))
   var whole = periods[0]
   for later in periods[1..] { whole.append(later) }
   whole

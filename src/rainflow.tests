@@ -1,13 +1,13 @@
+import ./logs { Level }
 import ./textbook
 
-// So few levels make ties and plateaus common.
-type Level = Int where 0 <= it <= 5
-
-fn tally_of(degrees: [Int]) -> Tally {
-  var tally = Tally {}
-  for degree in degrees { tally.add(Celsius(degree)) }
+pub fn tally_of(temperatures: [Temperature]) -> Tally {
+  var tally = Tally()
+  for temperature in temperatures { tally.add(temperature) }
   tally
 }
+
+fn in_celsius(degrees: [Int]) -> List<Temperature> { degrees.map(degree => Temperature(degree)) }
 
 fn tally_with(counts: [(Int, Int)], unpaired: [Int]) -> Tally {
   require counts.all(((_, cycles)) => cycles > 0), textbook.count(unpaired).unpaired == unpaired
@@ -57,7 +57,7 @@ test "a cycle that starts in one tally ends in the next" {
 
 test "counting agrees with the textbook method" (levels: List<Level>) {
   degrees = levels.map(level => Int(level))
-  expect tally_of(degrees) == slow_tally(degrees)
+  expect tally_of(in_celsius(degrees)) == slow_tally(degrees)
 }
 
 test "every short series gives the same tally, wherever it's cut" {
@@ -65,8 +65,8 @@ test "every short series gives the same tally, wherever it's cut" {
     degrees = List.filled_by(6, digit => number / 4.pow(digit) % 4)
     expected = slow_tally(degrees)
     for cut in 0..=degrees.size {
-      var tally = tally_of(degrees[..cut])
-      tally.append(tally_of(degrees[cut..]))
+      var tally = tally_of(in_celsius(degrees[..cut]))
+      tally.append(tally_of(in_celsius(degrees[cut..])))
       expect tally == expected
     }
   }

@@ -1,15 +1,11 @@
 import codec
-import ./period { Row }
+import ./period { row_at }
 import ./rainflow { Celsius }
-
-fn reading(minute: Int, degrees: Int) -> Row {
-  Row { time: Moment.from_seconds(60 * minute), temperature: Celsius(degrees), interval: 1m }
-}
 
 // Has cycles, unpaired points and a gap.
 fn sample(degrees: [Int] = [500, 100, 400, 390, 450, 0]) -> Summary {
-  var summary = Summary("pipe", reading(0, -20))
-  for at, degree in degrees { summary.add("pipe", reading(at + 5, degree)) }
+  var summary = Summary("pipe", row_at(0, -20))
+  for at, degree in degrees { summary.add("pipe", row_at(at + 5, degree)) }
   summary
 }
 
@@ -38,8 +34,48 @@ test "any flipped bit, cut or added byte is refused" {
   expect decode(file + [0]) fails :damaged
 }
 
+// These have the same fields as a Summary and its parts, without their rules.
+data LoosePeriod {
+  first: Moment,
+  last: Moment,
+  readings: Int,
+  interval: Duration,
+  gaps: List<period.Gap>,
+  starts_empty: Bool = false,
+  ends_empty: Bool = false,
+}
+
+data LooseTally { counts: Map<Celsius, Int>, unpaired: List<Celsius> }
+data LooseSummary is bytes.Bytes { sensor: Text, period: LoosePeriod, tally: LooseTally }
+
+// A file with a right checksum, whatever it holds.
+fn forged(covered: LoosePeriod, cycles: Int, unpaired: [Int]) -> List<u8> {
+  tally = LooseTally {
+    counts: Map.of_pairs([(Celsius(10), cycles)]),
+    unpaired: unpaired.map(degrees => Celsius(degrees)),
+  }
+
+  var file =
+    concat([signature, bytes.encode(LooseSummary { sensor: "pipe", period: covered, tally })])
+  file.put_be32(crc.crc32(0, file))
+  file
+}
+
+// Has these gaps, which are given in seconds, in a period of one minute.
+fn with_gaps(gaps: [(Int, Int)], readings: Int = 6) -> LoosePeriod {
+  LoosePeriod {
+    first: Moment.epoch(),
+    last: Moment.from_seconds(60),
+    readings,
+    interval: 1s,
+    gaps: gaps.map(((from, to)) => period.Gap {
+      from: Moment.from_seconds(from),
+      to: Moment.from_seconds(to),
+    }),
+  }
+}
+
 test "impossible counts are refused even with a right checksum" {
-  // The same fields as a Summary's, without its rules.
   covered = LoosePeriod {
     first: Moment.epoch(),
     last: Moment.from_seconds(60),
@@ -80,20 +116,6 @@ test "an empty edge with no gap at it is refused even with a right checksum" {
   expect decode(forged(impossible, 2, [20, 90])) fails :invalid
 }
 
-// Has these gaps, which are given in seconds, in a period of one minute.
-fn with_gaps(gaps: [(Int, Int)], readings: Int = 6) -> LoosePeriod {
-  LoosePeriod {
-    first: Moment.epoch(),
-    last: Moment.from_seconds(60),
-    readings,
-    interval: 1s,
-    gaps: gaps.map(((from, to)) => period.Gap {
-      from: Moment.from_seconds(from),
-      to: Moment.from_seconds(to),
-    }),
-  }
-}
-
 test "gaps that overlap or are out of order are refused even with a right checksum" {
   expect decode(forged(with_gaps([(0, 20), (20, 30), (40, 60)]), 2, [20, 90])) succeeds
   impossible = each(
@@ -120,47 +142,20 @@ test "readings with no unpaired point are refused even with a right checksum" {
   expect decode(forged(with_gaps([]), 2, [])) fails :invalid
 }
 
-data LoosePeriod {
-  first: Moment,
-  last: Moment,
-  readings: Int,
-  interval: Duration,
-  gaps: List<period.Gap>,
-  starts_empty: Bool = false,
-  ends_empty: Bool = false,
-}
-
-data LooseTally { counts: Map<Celsius, Int>, unpaired: List<Celsius> }
-data LooseSummary is bytes.Bytes { sensor: Text, period: LoosePeriod, tally: LooseTally }
-
-fn forged(covered: LoosePeriod, cycles: Int, unpaired: [Int]) -> List<u8> {
-  tally = LooseTally {
-    counts: Map.of_pairs([(Celsius(10), cycles)]),
-    unpaired: unpaired.map(degrees => Celsius(degrees)),
-  }
-
-  var file =
-    concat([signature, bytes.encode(LooseSummary { sensor: "pipe", period: covered, tally })])
-  file.put_be32(crc.crc32(0, file))
-  file
-}
+pub fn from_hex(hex: Str) -> List<u8> { codec.from_hex(hex) else panic("that's hex") }
 
 // Summaries are kept for decades, so the format mustn't drift.
 test "a file from the first version still reads" {
-  file = codec.from_hex(
+  file = from_hex(
     "895443480d0a83997dcdb5cdde82a7667ae2ee0330f8ffff50c30000000000006419e8030119b888014470"
       + "697065859e22a54bc0903b9ff8bba102610ab8151b00a3e111001b0087930300071b0046c323f63eee0b"
-  ) else panic("that's hex")
+  )
   expect decode(file) == sample()
 }
 
-fn missed(minute: Int) -> Row {
-  Row { time: Moment.from_seconds(60 * minute), temperature: none, interval: 1m }
-}
-
 test "files from the second version, which has empty rows, still read" {
-  var with_empty_edges = Summary("pipe", missed(0))
-  for row in [reading(1, -20), reading(2, 500), reading(5, 100), reading(6, 540), missed(7)] {
+  var with_empty_edges = Summary("pipe", row_at(0, none))
+  for row in [row_at(1, -20), row_at(2, 500), row_at(5, 100), row_at(6, 540), row_at(7, none)] {
     with_empty_edges.add("pipe", row)
   }
 
@@ -174,9 +169,9 @@ test "files from the second version, which has empty rows, still read" {
     (
       "895443480d0a83997dcdb5cdde82a7667ae240604470697065879e22a54be54fc0903b9f1fa1f8bba102610ab815"
         + "00001b008793030100000100f466fcbf",
-      Summary("pipe", missed(0)),
+      Summary("pipe", row_at(0, none)),
     ),
   )
 
-  expect decode(codec.from_hex(hex) else panic("that's hex")) == expected
+  expect decode(from_hex(hex)) == expected
 }

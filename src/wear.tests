@@ -1,12 +1,7 @@
 import ./logs
+import ./rainflow { tally_of }
 
 const sample = "up_to,wear\n10,0\n100, 2.5e-7\n600,0.001\n"
-
-fn tally_of(temperatures: [Temperature]) -> Tally {
-  var tally = Tally()
-  for temperature in temperatures { tally.add(temperature) }
-  tally
-}
 
 fn counts_by_band(temperatures: [Temperature]) -> List<(Int, Int)> {
   Table.parse(sample).weigh(tally_of(temperatures)).map(usage => (usage.cycles, usage.unfinished))

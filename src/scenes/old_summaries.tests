@@ -1,9 +1,7 @@
 // Summaries that earlier versions saved.
-import codec
 import server/scenarios { CommandResult, read_file_bytes, run_command, write_file }
 import /src/main { Folder, count_block, example, life_rows, printed, run_in }
-
-fn from_hex(hex: Str) -> List<u8> { codec.from_hex(hex) else panic("that's hex") }
+import /src/summary_file { from_hex }
 
 // The first version wrote these. Each has a late reading's gap at both of its edges.
 const first_a = from_hex(

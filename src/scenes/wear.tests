@@ -80,11 +80,10 @@ test "a wear of -0 is shown as 0" with scenarios {
   })
 }
 
-type Digit = Int where 0 <= it <= 9
 type FloatExponent = Int where -324 <= it <= 308
 
 test "whatever number a table has, each wear that's shown is finite and has no sign" (
-  digit: Digit,
+  digit: logs.Digit,
   exponent: FloatExponent,
 ) with scenarios {
   sign = each("", "-")
