@@ -18,7 +18,7 @@ pub type FalseValue = Celsius where -1_000_000 <= it <= 1_000_000
 pub unique type Reader {
   pub readonly interval: Interval,
   pub readonly ignored: List<FalseValue>,
-  rows: csv.LineReader,
+  parser: csv.LineReader,
   header_line: Int? = none,
   summary: Summary? = none,
   pub readonly runs: Runs = Runs(),
@@ -38,7 +38,7 @@ pub unique type Reader {
 pub fn Reader.new(interval: Interval, ignored: List<FalseValue>) -> Reader {
   claim result.interval == interval and result.ignored == ignored and result.series == []
 
-  Reader { interval, ignored, rows: csv.named_line_reader(',') }
+  Reader { interval, ignored, parser: csv.named_line_reader(',') }
 }
 
 pub fn Reader.add_line(edit self, line: [u8]) {
@@ -48,37 +48,37 @@ pub fn Reader.add_line(edit self, line: [u8]) {
   claim csv.LineReader.add_line.calls.size == 1 and csv.LineReader.add_line(_, line) called
 
   // No row runs on into the next line, so none can swallow the rows below it.
-  claim if succeeds { not @rows.is_mid_row() }
+  claim if succeeds { not @parser.is_mid_row() }
 
   // It's refused if it leaves a quote open, is malformed, is from another sensor or is out of
   // order, and only then. Otherwise its row is counted with its own time, and with its own
   // temperature unless that's ignored.
-  claim every csv.LineReader.add_line(rows, _) returned outcome {
-    succeeds == is_acceptable(outcome, rows, @interval, @ignored, old @summary)
+  claim every csv.LineReader.add_line(parser, _) returned outcome {
+    succeeds == is_acceptable(outcome, parser, @interval, @ignored, old @summary)
       and if succeeds {
-        @series == old @series + completed_by(outcome, rows, @interval, @ignored)
+        @series == old @series + completed_by(outcome, parser, @interval, @ignored)
       }
   }
 
   // The summary has the sensor of that row, and of those before it.
-  claim every csv.LineReader.add_line(rows, _) returned outcome {
-    if succeeds and outcome is :row and not is_blank(rows) {
-      @summary is some(so_far) and text_in(rows, "sensor") == so_far.sensor
+  claim every csv.LineReader.add_line(parser, _) returned outcome {
+    if succeeds and outcome is :row and not is_blank(parser) {
+      @summary is some(so_far) and text_in(parser, "sensor") == so_far.sensor
     }
   }
 
   claim if old @summary is some(was) { @summary is some(now) and now.sensor == was.sensor }
 
-  outcome = @rows.add_line(line)
-  if @rows.is_mid_row() {
-    fail bad_row(@rows, "a quote isn't closed on the line where it opens")
+  outcome = @parser.add_line(line)
+  if @parser.is_mid_row() {
+    fail bad_row(@parser, "a quote isn't closed on the line where it opens")
   }
 
-  if @header_line is none and not @rows.names.is_empty() { @header_line = @rows.line }
+  if @header_line is none and not @parser.names.is_empty() { @header_line = @parser.line }
   match outcome {
     :row => @add_row()
     :need_input => {}
-    :invalid(kind) => fail BadLine { line: @rows.error_line(), message: "{kind.message()}" }
+    :invalid(kind) => fail BadLine { line: @parser.error_line(), message: "{kind.message()}" }
   }
 }
 
@@ -93,9 +93,9 @@ pub fn Reader.finish(take self) -> Summary? {
   claim if succeeds { summarizes(result, @series) }
 
   // It's refused if its header is bad, and only then.
-  claim succeeds == is_header(@rows.names)
+  claim succeeds == is_header(@parser.names)
 
-  check_header(@rows.names, @header_line else 1)
+  check_header(@parser.names, @header_line else 1)
   @summary
 }
 
@@ -115,14 +115,16 @@ fn check_header(names: [Text], line: Int) {
 
 fn Reader.add_row(edit self) {
   // A row that has a time is never dropped, and if it has no temperature it's in a gap.
-  claim if succeeds and text_in(@rows, "time") is some(text) and time.parse(text) is some(moment) {
+  claim if succeeds
+      and text_in(@parser, "time") is some(text)
+      and time.parse(text) is some(moment) {
     @summary is some(so_far)
       and so_far.period.last == moment
-      and if text_in(@rows, "celsius") == "" { so_far.period.has_gap_over(moment, moment) }
+      and if text_in(@parser, "celsius") == "" { so_far.period.has_gap_over(moment, moment) }
   }
 
   // An ignored reading changes no swing, isn't under Readings and is in a gap. Any other counts.
-  claim if succeeds and reading_in(@rows) is some(reading) {
+  claim if succeeds and reading_in(@parser) is some(reading) {
     @summary is some(now)
       and if any value in @ignored { value == reading } {
         now.tally == (old @summary?.tally else rainflow.Tally())
@@ -135,20 +137,22 @@ fn Reader.add_row(edit self) {
   }
 
   // Only a blank row leaves the summary without the row's sensor.
-  claim if succeeds and not is_blank(@rows) {
-    @summary is some(so_far) and text_in(@rows, "sensor") == so_far.sensor
+  claim if succeeds and not is_blank(@parser) {
+    @summary is some(so_far) and text_in(@parser, "sensor") == so_far.sensor
   }
 
-  sensor = cell(@rows, "sensor")
-  if sensor.is_empty() and cell(@rows, "celsius").is_empty() and cell(@rows, "time").is_empty() {
+  sensor = cell(@parser, "sensor")
+  if sensor.is_empty()
+      and cell(@parser, "celsius").is_empty()
+      and cell(@parser, "time").is_empty() {
     return
   }
 
-  row = parse_row(@rows, @interval, @ignored)
+  row = parse_row(@parser, @interval, @ignored)
   if edit @summary is some(so_far) {
-    so_far.add(sensor, row) catch refusal { fail bad_row(@rows, explain(refusal)) }
+    so_far.add(sensor, row) catch refusal { fail bad_row(@parser, explain(refusal)) }
   } else {
-    name = Sensor.of(sensor) else fail bad_row(@rows, "the sensor has no name")
+    name = Sensor.of(sensor) else fail bad_row(@parser, "the sensor has no name")
     @summary = Summary(name, row)
   }
 
@@ -161,27 +165,29 @@ table explain(refusal: summary.Refusal) -> Str {
   :overlap           => "the time isn't after the reading before it"
 }
 
-fn bad_row(rows: csv.LineReader, message: Str) -> BadLine { BadLine { line: rows.line, message } }
+fn bad_row(parser: csv.LineReader, message: Str) -> BadLine {
+  BadLine { line: parser.line, message }
+}
 
-fn cell(rows: csv.LineReader, column: Str) -> Str {
-  at = rows.names.find_where(name => name.trim() == column)
-    else fail bad_row(rows, "the header has no column named {column}")
-  rows.row[at].trim()
+fn cell(parser: csv.LineReader, column: Str) -> Str {
+  at = parser.names.find_where(name => name.trim() == column)
+    else fail bad_row(parser, "the header has no column named {column}")
+  parser.row[at].trim()
 }
 
 const not_a_temperature = "expected a temperature from -273.15 to 5000"
 
 // Loggers leave the temperature empty when the sensor didn't answer. One that writes a false value
 // has missed the reading too, so its row stays, and makes a gap.
-fn parse_row(rows: csv.LineReader, interval: Interval, ignored: [FalseValue]) -> Row {
-  celsius = cell(rows, "celsius")
-  moment = time.parse(cell(rows, "time"))
-    else fail bad_row(rows, "expected a time with a zone, such as 2026-01-31T23:59:00Z")
+fn parse_row(parser: csv.LineReader, interval: Interval, ignored: [FalseValue]) -> Row {
+  celsius = cell(parser, "celsius")
+  moment = time.parse(cell(parser, "time"))
+    else fail bad_row(parser, "expected a time with a zone, such as 2026-01-31T23:59:00Z")
   missed = Row { time: moment, temperature: none, interval }
   if celsius.is_empty() { return missed }
-  reading = parse_celsius(celsius) else fail bad_row(rows, not_a_temperature)
+  reading = parse_celsius(celsius) else fail bad_row(parser, not_a_temperature)
   if ignored.any(value => value == reading) { return missed }
-  temperature = Temperature.of(reading) else fail bad_row(rows, not_a_temperature)
+  temperature = Temperature.of(reading) else fail bad_row(parser, not_a_temperature)
   Row { time: moment, temperature, interval }
 }
 

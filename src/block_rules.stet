@@ -8,12 +8,14 @@ pub spec fn summarizes(summary: Summary?, series: [Row]) -> Bool {
   series.size > 1 << 48 or found.is_summary_of(series)
 }
 
-spec fn text_in(rows: csv.LineReader, column: Str) -> Str? {
-  text = try rows.row.get(try rows.names.find_where(name => name.trim() == column))
+spec fn text_in(parser: csv.LineReader, column: Str) -> Str? {
+  text = try parser.row.get(try parser.names.find_where(name => name.trim() == column))
   text.trim()
 }
 
-spec fn reading_in(rows: csv.LineReader) -> Celsius? { parse_celsius(try text_in(rows, "celsius")) }
+spec fn reading_in(parser: csv.LineReader) -> Celsius? {
+  parse_celsius(try text_in(parser, "celsius"))
+}
 
 spec fn is_header(names: [Text]) -> Bool {
   opaque
@@ -23,14 +25,16 @@ spec fn is_header(names: [Text]) -> Bool {
     and names.count(name => name.trim() == "celsius") == 1
 }
 
-spec fn is_blank(rows: csv.LineReader) -> Bool {
-  text_in(rows, "sensor") == "" and text_in(rows, "time") == "" and text_in(rows, "celsius") == ""
+spec fn is_blank(parser: csv.LineReader) -> Bool {
+  text_in(parser, "sensor") == ""
+    and text_in(parser, "time") == ""
+    and text_in(parser, "celsius") == ""
 }
 
 // The row that these cells spell, or none if they're blank or malformed.
-spec fn row_in(rows: csv.LineReader, interval: Interval, ignored: [FalseValue]) -> Row? {
-  moment = try time.parse(try text_in(rows, "time"))
-  celsius = try text_in(rows, "celsius")
+spec fn row_in(parser: csv.LineReader, interval: Interval, ignored: [FalseValue]) -> Row? {
+  moment = try time.parse(try text_in(parser, "time"))
+  celsius = try text_in(parser, "celsius")
   if celsius == "" { return Row { time: moment, temperature: none, interval } }
   reading = try parse_celsius(celsius)
   if any value in ignored { value == reading } {
@@ -41,42 +45,42 @@ spec fn row_in(rows: csv.LineReader, interval: Interval, ignored: [FalseValue]) 
   Row { time: moment, temperature: Temperature(reading), interval }
 }
 
-spec fn rows_in(rows: csv.LineReader, interval: Interval, ignored: [FalseValue]) -> [Row] {
-  if row_in(rows, interval, ignored) is some(row) { [row] } else { [] }
+spec fn rows_in(parser: csv.LineReader, interval: Interval, ignored: [FalseValue]) -> [Row] {
+  if row_in(parser, interval, ignored) is some(row) { [row] } else { [] }
 }
 
 // The row, if any, that a step of the CSV reader completed.
 spec fn completed_by(
   outcome: csv.LineResult,
-  rows: csv.LineReader,
+  parser: csv.LineReader,
   interval: Interval,
   ignored: [FalseValue],
 ) -> [Row] {
-  if outcome is :row { rows_in(rows, interval, ignored) } else { [] }
+  if outcome is :row { rows_in(parser, interval, ignored) } else { [] }
 }
 
 spec fn can_follow(
-  rows: csv.LineReader,
+  parser: csv.LineReader,
   interval: Interval,
   ignored: [FalseValue],
   summary: Summary?,
 ) -> Bool {
-  row = row_in(rows, interval, ignored) else return false
-  sensor = text_in(rows, "sensor") else return false
+  row = row_in(parser, interval, ignored) else return false
+  sensor = text_in(parser, "sensor") else return false
   so_far = summary else return sensor != ""
   sensor == so_far.sensor and row.time > so_far.period.last
 }
 
 spec fn is_acceptable(
   outcome: csv.LineResult,
-  rows: csv.LineReader,
+  parser: csv.LineReader,
   interval: Interval,
   ignored: [FalseValue],
   summary: Summary?,
 ) -> Bool {
-  if rows.is_mid_row() { return false }
+  if parser.is_mid_row() { return false }
   match outcome {
-    :row => is_blank(rows) or can_follow(rows, interval, ignored, summary)
+    :row => is_blank(parser) or can_follow(parser, interval, ignored, summary)
     :need_input => true
     :invalid(_) => false
   }

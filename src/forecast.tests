@@ -1,4 +1,4 @@
-fn at_rate(spent: F64, per_day: F64, limit: Limit = 1.0) -> DaysLeft {
+fn at_rate(spent: F64, per_day: F64, limit: WearLimit = 1.0) -> DaysLeft {
   days_left(spent, Rate { per_day, since: Moment.epoch() }, limit)
 }
 
@@ -33,8 +33,8 @@ test "only whole days are compared with the horizon" {
   expect at_rate(0.0, each(0.0, 5e-324), limit: 1e280) == :beyond_horizon
 }
 
-fn row_of(watched: Duration, in_gaps: Duration, total: F64 = 0.5) -> Row {
-  Row {
+fn stage_of(watched: Duration, in_gaps: Duration, total: F64 = 0.5) -> Stage {
+  Stage {
     from: Moment.epoch(),
     up_to: Moment.epoch() + watched + in_gaps,
     in_gaps,
@@ -44,7 +44,7 @@ fn row_of(watched: Duration, in_gaps: Duration, total: F64 = 0.5) -> Row {
 }
 
 fn has_rate(watched: Duration, in_gaps: Duration) -> Bool {
-  Forecast([row_of(watched, in_gaps)], 1, 1.0).rate is not none
+  Forecast([stage_of(watched, in_gaps)], 1, 1.0).rate is not none
 }
 
 test "exactly 7 watched days give a rate, and so does exactly half the time" {
@@ -55,11 +55,11 @@ test "exactly 7 watched days give a rate, and so does exactly half the time" {
 
 test "thin rows still give a likely wear, and can still use up a pipe" {
   (total, expected) = each((0.5, DaysLeft.unknown), (1.0 - 2e-9, DaysLeft.used_up))
-  outlook = Forecast([row_of(1h, 2h, total)], 1, 1.0)
+  outlook = Forecast([stage_of(1h, 2h, total)], 1, 1.0)
   expect outlook.likely_in_gaps == 2e-9 and outlook.rate is none and outlook.days_left == expected
 }
 
 test "only the rows that the rate is taken from need enough watched time" {
-  rows = [row_of(0s, 720h), row_of(48h, 0s)]
-  expect Forecast(rows, 1, 1.0).rate is not none and Forecast(rows, 2, 1.0).rate is none
+  stages = [stage_of(0s, 720h), stage_of(48h, 0s)]
+  expect Forecast(stages, 1, 1.0).rate is not none and Forecast(stages, 2, 1.0).rate is none
 }

@@ -4,17 +4,18 @@ import ./period { Period }
 import ./rainflow { Tally }
 import ./wear { Table, Weight }
 
-// What happened from the previous summary's end, or the first one's start, to this one's end.
-pub data Row { from: Moment, up_to: Moment, in_gaps: Duration, added: F64, total: F64 }
+// What happened from the previous summary's end, or the first one's start, to this one's end. The
+// report has a row for each stage.
+pub data Stage { from: Moment, up_to: Moment, in_gaps: Duration, added: F64, total: F64 }
 
-pub fn Row.watched(self) -> Duration { @up_to - @from - @in_gaps }
+pub fn Stage.watched(self) -> Duration { @up_to - @from - @in_gaps }
 
-// One row for each part, in order of time. `joined` is the period of their join.
-pub fn rows(parts: [Part], joined: Period, weights: Table, before: Weight) -> List<Row> {
+// One stage for each part, in order of time. `joined` is the period of their join.
+pub fn stages(parts: [Part], joined: Period, weights: Table, before: Weight) -> List<Stage> {
   spec ordered = joining.by_start(parts)
   proved require parts.size > 0 and ordered[parts.size - 1].summary.period.last == joined.last
 
-  // Each row runs from where the one before it ended, to its own summary's end.
+  // Each stage runs from where the one before it ended, to its own summary's end.
   claim if succeeds {
     result.size == parts.size and every i in 0..result.size {
       result[i].from == (if i == 0 { joined.first } else { result[i - 1].up_to })
@@ -24,25 +25,25 @@ pub fn rows(parts: [Part], joined: Period, weights: Table, before: Weight) -> Li
 
   // It has its own share of each gap, and only the rest of its time is watched.
   claim if succeeds {
-    every row in result {
-      row.in_gaps.micros() == joined.gaps.sum(gap => gap.overlap(row.from, row.up_to))
-        and 0s <= row.in_gaps <= row.up_to - row.from
+    every stage in result {
+      stage.in_gaps.micros() == joined.gaps.sum(gap => gap.overlap(stage.from, stage.up_to))
+        and 0s <= stage.in_gaps <= stage.up_to - stage.from
     }
   }
 
   // No time in gaps is lost or counted twice.
   claim if succeeds {
-    result.sum(row => row.in_gaps.micros())
+    result.sum(stage => stage.in_gaps.micros())
       == joined.gaps.sum(gap => gap.to.micros() - gap.from.micros())
   }
 
-  // No row undoes any wear.
+  // No stage undoes any wear.
   claim if succeeds {
-    every row in result { row.added >= 0.0 }
+    every stage in result { stage.added >= 0.0 }
   }
 
   rises = weights.rises()
-  var found = List<Row>(), tally = Tally(), from = joined.first
+  var found = List<Stage>(), tally = Tally(), from = joined.first
   var earlier = weights.weigh(tally)
   for part in joining.by_start(parts) {
     invariant earlier.size == weights.bands.size and every band in 0..earlier.size {
@@ -50,13 +51,13 @@ pub fn rows(parts: [Part], joined: Period, weights: Table, before: Weight) -> Li
     }
 
     invariant joined.first <= from
-    invariant found.sum(row => row.in_gaps.micros())
+    invariant found.sum(stage => stage.in_gaps.micros())
       == joined.gaps.sum(gap => gap.overlap(joined.first, from))
 
     tally.append(part.summary.tally)
     usages = weights.weigh(tally)
     up_to = part.summary.period.last
-    found.push(Row {
+    found.push(Stage {
       from,
       up_to,
       in_gaps: joined.time_in_gaps(from, up_to),

@@ -15,7 +15,7 @@ pub data Plan { before: Units, headroom: Headroom, last: Last? }
 pub data Case { blocks: List<List<Line>>, weights: Table, plan: Plan }
 
 // Wears are counted in half units, and so are exact.
-data Row { from: Moment, up_to: Moment, in_gaps: Duration, added: Int, total: Int }
+data Stage { from: Moment, up_to: Moment, in_gaps: Duration, added: Int, total: Int }
 
 fn Case.lines(self, blocks: Int) -> List<Line> { @blocks[..blocks].flat_map(lines => lines) }
 
@@ -28,13 +28,13 @@ pub fn Case.options(self) -> Text {
   "--before {@plan.before}e{@weights.exponent} --limit {@limit()}e{@weights.exponent}{last}"
 }
 
-fn Case.row(self, at: Int) -> Row {
+fn Case.stage(self, at: Int) -> Stage {
   lines = @lines(at + 1)
   from = lines[max(@lines(at).size - 1, 0)].time
   up_to = lines[lines.size - 1].time
   in_gaps = logs.gaps_of(@lines(@blocks.size))
     .sum(((start, end)) => max(min(end, up_to) - max(start, from), 0s))
-  Row { from, up_to, in_gaps, added: @total(at + 1) - @total(at), total: @total(at + 1) }
+  Stage { from, up_to, in_gaps, added: @total(at + 1) - @total(at), total: @total(at + 1) }
 }
 
 // A quotient's ten significant digits. If it's halfway between two roundings, either is right.
@@ -49,23 +49,24 @@ fn Case.wear_texts(self, units: F64) -> List<Text> {
     .map(amount => printf.format_double(amount, 'g', 10))
 }
 
-fn per_microsecond(rows: [Row]) -> F64? {
-  watched = rows[rows.size - 1].up_to - rows[0].from - rows.sum(row => row.in_gaps)
+fn per_microsecond(stages: [Stage]) -> F64? {
+  watched = stages[stages.size - 1].up_to - stages[0].from - stages.sum(stage => stage.in_gaps)
   if watched == 0s {
     none
   } else {
-    F64(rows.sum(row => row.added)) / 2.0 / F64(watched.micros())
+    F64(stages.sum(stage => stage.added)) / 2.0 / F64(watched.micros())
   }
 }
 
-// Whether these rows have under 7 days of watched time, and are mostly gaps.
-fn are_thin(rows: [Row]) -> Bool {
-  (span, in_gaps) = (rows[rows.size - 1].up_to - rows[0].from, rows.sum(row => row.in_gaps))
+// Whether these stages have under 7 days of watched time, and are mostly gaps.
+fn are_thin(stages: [Stage]) -> Bool {
+  (span, in_gaps) =
+    (stages[stages.size - 1].up_to - stages[0].from, stages.sum(stage => stage.in_gaps))
   span - in_gaps < 24h * 7 and in_gaps * 2 > span
 }
 
-// The sum is the last row's total plus the likely wear, and `spent` is that to ten digits.
-fn Case.days_left(self, last: Row, likely: F64, spent: F64, rate: F64?) -> List<Text> {
+// The sum is the last stage's total plus the likely wear, and `spent` is that to ten digits.
+fn Case.days_left(self, last: Stage, likely: F64, spent: F64, rate: F64?) -> List<Text> {
   if spent >= F64(@limit()) { return ["none"] }
   per_day = rate.map(amount => amount * 86_400e6) else return ["unknown"]
   if per_day == 0.0 { return ["over 36500"] }
@@ -77,11 +78,12 @@ fn Case.days_left(self, last: Row, likely: F64, spent: F64, rate: F64?) -> List<
 }
 
 // What each closing line may be.
-fn Case.closing(self, rows: [Row]) -> List<(Text, List<Text>)> {
-  last = rows[rows.size - 1]
-  warning = if logs.gaps_of(@lines(rows.size)).is_empty() { "" } else { ", plus any in the gaps" }
-  likely = per_microsecond(rows).map(rate => rate * F64(rows.sum(row => row.in_gaps).micros()))
-  recent = rows.last_items(@plan.last else rows.size)
+fn Case.closing(self, stages: [Stage]) -> List<(Text, List<Text>)> {
+  last = stages[stages.size - 1]
+  warning = if logs.gaps_of(@lines(stages.size)).is_empty() { "" } else { ", plus any in the gaps" }
+  likely =
+    per_microsecond(stages).map(rate => rate * F64(stages.sum(stage => stage.in_gaps).micros()))
+  recent = stages.last_items(@plan.last else stages.size)
   rate = if are_thin(recent) { none } else { per_microsecond(recent) }
   per_year = rate.map(amount => {
     @wear_texts(amount * 365.0 * 86_400e6).map(text => "{text}, since {time_text(recent[0].from)}")
@@ -100,20 +102,20 @@ fn Case.closing(self, rows: [Row]) -> List<(Text, List<Text>)> {
 
 // What `life` may print, if every swing is covered. There's only one report, but for a tie.
 pub fn Case.reports(self) -> Set<Text> {
-  rows = List.filled_by(@blocks.size, at => @row(at))
+  stages = List.filled_by(@blocks.size, at => @stage(at))
   var cells: List<List<Text>> = [["Up to", "In gaps", "Added", "Total"]]
-  for row in rows {
+  for stage in stages {
     cells.push([
-      time_text(row.up_to),
-      time.format_duration(row.in_gaps),
-      @weights.wear_text(row.added),
-      @weights.wear_text(row.total),
+      time_text(stage.up_to),
+      time.format_duration(stage.in_gaps),
+      @weights.wear_text(stage.added),
+      @weights.wear_text(stage.total),
     ])
   }
 
-  heading = logs.heading_of(@lines(rows.size)).lines()[..4].join("\n")
+  heading = logs.heading_of(@lines(stages.size)).lines()[..4].join("\n")
   var reports: List<Text> = ["{heading}\n\n{logs.right_aligned(cells)}\n"]
-  for (label, values) in @closing(rows) {
+  for (label, values) in @closing(stages) {
     reports = reports.flat_map(start => values.map(value => "{start}{label}{value}\n"))
   }
 

@@ -50,13 +50,13 @@ data Wear {
 }
 
 data Life {
-  table: cli.File,              // a CSV file with the columns up_to and wear
-  before: wear.Weight = 0.0,    // the wear from before these summaries
-  limit: forecast.Limit = 1.0,  // the wear at which the pipe is used up
-  last: RowCount?,              // take the wear per year from just the last N summaries
+  table: cli.File,                  // a CSV file with the columns up_to and wear
+  before: wear.Weight = 0.0,        // the wear from before these summaries
+  limit: forecast.WearLimit = 1.0,  // the wear at which the pipe is used up
+  last: StageCount?,                // take the wear per year from just the last N summaries
 }
 
-type RowCount = big.Integer where it.sign() > 0, "must be 1 or more"
+type StageCount = big.Integer where it.sign() > 0, "must be 1 or more"
 
 Command is cli.Cli
 Join is cli.Cli { out as "-o --out" }
@@ -283,8 +283,8 @@ fn print_wear(file: cli.File, options: Wear) {
 }
 
 fn print_life(files: Files, options: Life) {
-  // The rows are those of every summary, with the gaps of their own join.
-  claim before life.rows(parts, whole, _, _) {
+  // The stages are those of every summary, with the gaps of their own join.
+  claim before life.stages(parts, whole, _, _) {
     parts.size == files.size
       and (every i in 0..files.size {
         any load(file) returned summary {
@@ -301,18 +301,18 @@ fn print_life(files: Files, options: Life) {
 
   parts = files.map(file => Part { name: file.text(), summary: load(file) })
   var joined = joining.join(parts)
-  rows = with_table(options.table, weights => {
+  stages = with_table(options.table, weights => {
     // The join is weighed first, and as it would be saved, so that a refusal names the same swing
     // as `wear` does.
     joined.sort_counts()
     _ = weights.weigh(joined.tally)
-    life.rows(parts, joined.period, weights, options.before)
+    life.stages(parts, joined.period, weights, options.before)
   })
 
-  // A number that's too large for an Int is more than all the rows.
-  recent = min(options.last?.to_int() else rows.size, rows.size)
-  outlook = Forecast(rows, recent, options.limit)
-  io.write_stdout(report.wear_over_time(joined, rows, options.before, outlook))
+  // A number that's too large for an Int is more than all the stages.
+  recent = min(options.last?.to_int() else stages.size, stages.size)
+  outlook = Forecast(stages, recent, options.limit)
+  io.write_stdout(report.wear_over_time(joined, stages, options.before, outlook))
 }
 
 fn run(command: Command) {

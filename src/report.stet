@@ -93,14 +93,19 @@ fn days_left_text(days_left: DaysLeft, end: Moment) -> Text {
   }
 }
 
-pub fn wear_over_time(joined: Summary, rows: [life.Row], before: F64, outlook: Forecast) -> Text {
+pub fn wear_over_time(
+  joined: Summary,
+  stages: [life.Stage],
+  before: F64,
+  outlook: Forecast,
+) -> Text {
   var history: List<List<Text>> = [["Up to", "In gaps", "Added", "Total"]]
-  for row in rows {
+  for stage in stages {
     history.push([
-      time_text(row.up_to),
-      time.format_duration(row.in_gaps),
-      wear_text(row.added),
-      wear_text(row.total),
+      time_text(stage.up_to),
+      time.format_duration(stage.in_gaps),
+      wear_text(stage.added),
+      wear_text(stage.total),
     ])
   }
 
@@ -108,7 +113,7 @@ pub fn wear_over_time(joined: Summary, rows: [life.Row], before: F64, outlook: F
     outlook.rate.map(rate => "{wear_text(365.0 * rate.per_day)}, since {time_text(rate.since)}")
   closing: List<List<Text>> = [
     ["Wear before", wear_text(before)],
-    ["Total wear", total_text(rows[rows.size - 1].total, joined)],
+    ["Total wear", total_text(stages[stages.size - 1].total, joined)],
     ["Likely in gaps", outlook.likely_in_gaps.map(amount => wear_text(amount)) else "unknown"],
     ["Wear per year", per_year else "unknown"],
     ["Limit", wear_text(outlook.limit)],

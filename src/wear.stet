@@ -10,10 +10,10 @@ type NonNegative = F64 where it.is_finite() and it >= 0.0, "must be zero or more
 // A summary has fewer than 1e19 swings, so their total wear is far below the largest float.
 pub type Weight = NonNegative where it <= 1e280, "must be at most 1e280"
 
-type Limit = Celsius where it > 0, "must be more than zero"
+type UpTo = Celsius where it > 0, "must be more than zero"
 
 // The swings above the previous band's limit and up to this one's, and the wear of one such cycle.
-pub data Band { up_to: Limit, wear: Weight }
+pub data Band { up_to: UpTo, wear: Weight }
 Band is csv.Csv
 
 pub type Table { pub readonly bands: List<Band> }
@@ -33,12 +33,14 @@ data Swings { size: Celsius, count: Int }
 
 // CSV lets a quoted cell span lines, so two stray quotes would swallow the bands between them.
 fn check_quotes(text: Str) {
-  var rows = csv.line_reader(',')
-  rows.max_row_bytes = system.no_limit
+  var parser = csv.line_reader(',')
+  parser.max_row_bytes = system.no_limit
   for line in text.lines() {
-    _ = rows.add_line(line)  // Any other fault is reported when the table is decoded.
-    if rows.is_mid_row() {
-      fail BadTable { message: "line {rows.line}: a quote isn't closed on the line where it opens" }
+    _ = parser.add_line(line)  // Any other fault is reported when the table is decoded.
+    if parser.is_mid_row() {
+      fail BadTable {
+        message: "line {parser.line}: a quote isn't closed on the line where it opens",
+      }
     }
   }
 }
@@ -49,11 +51,11 @@ const padding = ascii_set(" \t")
 // If two names differ in the spaces around them, `csv.decode` only finds the repeat in a row, and
 // gives that row's line.
 fn check_header(text: Str) {
-  var rows = csv.reader(text, ',')
-  _ = rows.next() catch _ { return }  // The later checks report a malformed header.
+  var parser = csv.reader(text, ',')
+  _ = parser.next() catch _ { return }  // The later checks report a malformed header.
   for column in ["up_to", "wear"] {
-    if rows.row.count(name => name.trim_chars(padding) == column) > 1 {
-      fail BadTable { message: "two columns have the same name, on line {rows.line}" }
+    if parser.row.count(name => name.trim_chars(padding) == column) > 1 {
+      fail BadTable { message: "two columns have the same name, on line {parser.line}" }
     }
   }
 }

@@ -6,11 +6,11 @@ import ./logs { Line, decimal_text }
 
 // Sizes are in hundredths of a degree.
 const widest_swing = 527_315
-type Limit = Int where 1 <= it <= widest_swing
+type UpTo = Int where 1 <= it <= widest_swing
 type Offset = Int where -1 <= it <= 1
 
 // Where a band ends. A random limit would seldom be next to one of the log's swings.
-pub type End = at(Limit) | beside_a_swing(Offset)
+pub type End = at(UpTo) | beside_a_swing(Offset)
 
 // A cycle's wear is in units of 10^exponent. These are few enough that an exact total has no more
 // than the ten digits that are shown.
