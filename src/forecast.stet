@@ -1,5 +1,5 @@
 // Estimates the wear that the gaps hide, and when a pipe will reach its limit.
-import printf
+import ./floats { held_digits, shown_digits, to_digits }
 import ./life { Stage }
 import ./wear { Weight }
 
@@ -30,20 +30,17 @@ fn are_thin(stages: [Stage]) -> Bool {
   watched < 24h * 7 and stages.sum(stage => stage.in_gaps) > watched
 }
 
-// Leaves out the rounding of floats, which could otherwise cost a whole day.
-fn to_digits(amount: F64, digits: Size) -> F64 {
-  printf.format_double(amount, 'g', digits).to_float() else F64.infinity()
-}
-
 fn days_left(spent: F64, rate: Rate?, limit: WearLimit) -> DaysLeft {
-  if to_digits(spent, 10) >= limit { return :used_up }
+  if to_digits(spent, shown_digits) >= limit { return :used_up }
   per_day = rate?.per_day else return :unknown
   if per_day == 0.0 { return :beyond_horizon }
 
-  // A float holds 15 digits. If the limit has more than ten, the sum may be just past it.
-  sum = to_digits(spent, 15)
+  // If the limit has more digits than are shown, the sum may be just past it.
+  sum = to_digits(spent, held_digits)
   if sum >= limit { return :days(0) }
-  whole_days = to_digits(wear.difference(limit, sum) / per_day, 10).floor()
+
+  // The rounding of floats is left out first, since it could cost a whole day.
+  whole_days = to_digits(floats.difference(limit, sum) / per_day, shown_digits).floor()
   if whole_days > F64(horizon) { return :beyond_horizon }
   :days(whole_days.to_int() else panic("it's from 0 to the horizon"))
 }

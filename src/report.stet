@@ -2,6 +2,7 @@
 import printf
 import time
 import unicode
+import ./floats
 import ./forecast { DaysLeft, Forecast }
 import ./joining { Conflict }
 import ./life
@@ -46,8 +47,8 @@ pub fn contents(summary: Summary) -> Text {
   "{heading(summary)}\n{unicode.format_table(rows, [:right, :right])}\nUnpaired °C  {unpaired}\n"
 }
 
-// Ten significant digits leave out the rounding of floats. Adding 0 turns a table's -0 into 0.
-fn wear_text(amount: F64) -> Text { printf.format_double(amount + 0.0, 'g', 10) }
+// Adding 0 turns a table's -0 into 0.
+fn wear_text(amount: F64) -> Text { printf.format_double(amount + 0.0, 'g', floats.shown_digits) }
 
 fn total_text(total: F64, summary: Summary) -> Text {
   shown = wear_text(total)

@@ -3,9 +3,8 @@ part proofs/wear
 
 import csv
 import system
+import ./floats { NonNegative }
 import ./rainflow { Celsius, Tally, Temperature }
-
-type NonNegative = F64 where it.is_finite() and it >= 0.0, "must be zero or more"
 
 // A summary has fewer than 1e19 swings, so their total wear is far below the largest float.
 pub type Weight = NonNegative where it <= 1e280, "must be at most 1e280"
@@ -252,21 +251,6 @@ pub fn total(usages: [Usage]) -> F64 {
   usages.sum(usage => usage.cycle_wear()) + usages.sum(usage => usage.unfinished_wear())
 }
 
-// Subtracts the decimals that two numbers are written as. If they're close, subtracting the floats
-// would bring their rounding up into the digits that are shown.
-pub fn difference(high: NonNegative, low: NonNegative) -> NonNegative {
-  require low <= high
-
-  if high >= 2.0 * low { return high - low }
-  (high_digits, high_exponent) = high.decimal_digits() else panic("it's finite")
-  (low_digits, low_exponent) = low.decimal_digits() else panic("it's finite")
-  exponent = min(high_exponent, low_exponent)
-  F64.from_decimal(
-    high_digits * 10.pow(high_exponent - exponent) - low_digits * 10.pow(low_exponent - exponent),
-    exponent,
-  )
-}
-
 // This isn't part of `parse`, since a swing beyond the table is reported first.
 pub fn Table.check_no_fall(self) {
   // A table is refused if its wear falls from one row to the next, and only then.
@@ -288,7 +272,7 @@ pub fn Table.rises(self) -> List<NonNegative> {
   @check_no_fall()
   var rises = List<NonNegative>(), below: Weight = 0.0
   for band in @bands {
-    rises.push(difference(band.wear, below))
+    rises.push(floats.difference(band.wear, below))
     below = band.wear
   }
 
