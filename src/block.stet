@@ -7,7 +7,7 @@ import time
 import ./period { Interval, Row }
 import ./rainflow { Celsius, Temperature }
 import ./runs { Runs }
-import ./summary { Sensor, Summary }
+import ./summary { Sensor, Summary, fits_in_list }
 
 pub data BadLine { line: Int, message: Text }
 
@@ -27,8 +27,8 @@ pub unique type Reader {
 }
   claim summarizes(@summary, @series)
 
-  // The longest run is that of those rows, within the same limit on a list as `summarizes` has.
-  claim @series.size > 1 << 48 or @runs.are_runs_of(@series)
+  // The longest run is that of those rows.
+  claim if fits_in_list(@series) { @runs.are_runs_of(@series) }
 
   // No temperature that's counted is a false value.
   claim every row in @series {

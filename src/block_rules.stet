@@ -2,10 +2,9 @@
 // `parse_celsius`.
 part of block
 
-// The claims of Summary are about lists of rows, and a list holds at most 2^48.
 pub spec fn summarizes(summary: Summary?, series: [Row]) -> Bool {
   found = summary else return series.size == 0
-  series.size > 1 << 48 or found.is_summary_of(series)
+  not fits_in_list(series) or found.is_summary_of(series)
 }
 
 spec fn text_in(parser: csv.LineReader, column: Str) -> Str? {

@@ -1,6 +1,6 @@
 // Joins any number of summaries, given in any order.
 import ./period { Row }
-import ./summary { Refusal, Summary }
+import ./summary { Refusal, Summary, fits_in_list }
 
 // A summary, and what to call it in a message.
 pub data Part { name: Text, summary: Summary }
@@ -30,9 +30,6 @@ spec fn end_to_end(blocks: [List<Row>]) -> [Row] {
   end_to_end(blocks[..blocks.size - 1]) + last
 }
 
-// The claims of Summary are about lists of rows, and a list holds at most 2^48.
-spec fn fits_in_list(blocks: [List<Row>]) -> Bool { end_to_end(blocks).size <= 1 << 48 }
-
 pub fn by_start(parts: [Part]) -> List<Part> { parts.sorted_by(part => part.summary.period.first) }
 
 pub fn join(parts: [Part]) -> Summary {
@@ -43,7 +40,7 @@ pub fn join(parts: [Part]) -> Summary {
 
   // The result is exactly the summary of one run over all the parts' rows, in order of time.
   claim every blocks: List<List<Row>> {
-    if succeeds and are_summaries_of(by_start(parts), blocks) and fits_in_list(blocks) {
+    if succeeds and are_summaries_of(by_start(parts), blocks) and fits_in_list(end_to_end(blocks)) {
       result.is_summary_of(end_to_end(blocks))
     }
   }
@@ -77,7 +74,7 @@ pub fn join(parts: [Part]) -> Summary {
     }
 
     invariant every blocks: List<List<Row>> {
-      if are_summaries_of(ordered, blocks) and fits_in_list(blocks[..at]) {
+      if are_summaries_of(ordered, blocks) and fits_in_list(end_to_end(blocks[..at])) {
         joined.is_summary_of(end_to_end(blocks[..at]))
       }
     }

@@ -33,6 +33,9 @@ pub spec fn Summary.is_summary_of(self, series: [Row]) -> Bool {
   @period.is_period_of(series) and @tally.is_count_of(temperatures_of(series))
 }
 
+// The claims below are about lists of rows, and no list holds more than this.
+pub spec fn fits_in_list(series: [Row]) -> Bool { series.size <= 1 << 48 }
+
 pub fn Summary.new(sensor: Sensor, row: Row) -> Summary {
   claim result.sensor == sensor and result.is_summary_of([row])
 
