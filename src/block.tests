@@ -1,4 +1,4 @@
-import ./logs { Digit }
+import ./models/logs { Digit }
 
 const header = "sensor,time,celsius\n"
 

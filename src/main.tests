@@ -2,7 +2,7 @@
 // their files has one subject.
 import sim
 import server/scenarios { CommandResult, run_command, write_file }
-import ./logs
+import ./models/logs
 
 // The files that a test starts with. Each name in `counted` is a block that has been counted too.
 pub data Folder { files: [(Str, [u8])] = [], counted: [Str] = [], interval: Duration = 1h }

@@ -1,5 +1,5 @@
-import ./logs { Level }
-import ./textbook
+import ./models/logs { Level }
+import ./models/textbook
 
 pub fn tally_of(temperatures: [Temperature]) -> Tally {
   var tally = Tally()

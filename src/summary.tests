@@ -1,4 +1,4 @@
-import ./logs
+import ./models/logs
 import ./period { row_at }
 
 // A summary of two readings.

@@ -1,4 +1,4 @@
-import ./logs
+import ./models/logs
 import ./rainflow { tally_of }
 
 const sample = "up_to,wear\n10,0\n100, 2.5e-7\n600,0.001\n"

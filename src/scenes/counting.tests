@@ -1,9 +1,9 @@
 // What `count` makes of a block, and what `show` prints of it.
 import server/scenarios { CommandResult, read_file_bytes, run_command, write_file }
-import /src/logs
 import /src/main {
   count_block, count_lines, empty, example, failure, february, january, printed, run_in,
 }
+import /src/models/logs
 
 test "show prints what count found" with scenarios {
   run_in(example, () => {

@@ -1,8 +1,8 @@
 // A block that's cut anywhere but at a line's end is refused.
 import sim
 import server/scenarios { CommandResult, read_file_bytes, run_command, write_file }
-import /src/logs
 import /src/main { Folder, cut_short, empty, printed, run_in }
+import /src/models/logs
 
 // January was copied while it was being written, so this lacks its last temperature, 540.
 const unfinished_january = """

@@ -1,8 +1,8 @@
 // Leaving out a logger's false values with --ignore.
 import sim
 import server/scenarios { CommandResult, read_file_bytes, run_command, write_file }
-import /src/logs
 import /src/main { Folder, count_lines, empty, example, failure, printed, run_in, shuffled_names }
+import /src/models/logs
 
 // These loggers write 0, -9999, 32767 or ERR when something goes wrong.
 const faulty = Folder {

@@ -1,11 +1,11 @@
 // Joining summaries, and what is never combined.
 import sim
 import server/scenarios { CommandResult, read_file_bytes, run_command, write_file }
-import /src/logs
 import /src/main {
   count_block, count_lines, empty, example, failure, february, january, new_logger, printed, run_in,
   shuffled,
 }
+import /src/models/logs
 
 test "joined months have the cycle that spans them, and the same bytes as one run" with scenarios {
   run_in(example, () => {

@@ -1,13 +1,13 @@
 // The rows of `life`, and the summaries and options that it takes.
 import sim
 import server/scenarios { CommandResult, run_command, write_file }
-import /src/lives
-import /src/logs
 import /src/main {
   count_days, count_lines, empty, life_rows, printed, quarter, run_in, shuffled_names, warned,
 }
+import /src/models/lives
+import /src/models/logs
+import /src/models/wear_tables
 import /src/wear
-import /src/wear_tables
 
 test "life has a row for each summary, in order of time" with scenarios {
   run_in(quarter, () => {

@@ -1,10 +1,10 @@
 // The warnings of `count`, about a frozen logger and a block with no rows.
 import sim
 import server/scenarios { read_file_bytes, run_command, write_file }
-import /src/logs
 import /src/main {
   Folder, count_block, cut_short, empty, example, failure, printed, run_in, shuffled, warned,
 }
+import /src/models/logs
 
 const steady_march = """
   sensor,time,celsius

@@ -1,10 +1,10 @@
 // What `wear` prints.
 import server/scenarios { CommandResult, run_command, write_file }
-import /src/logs
 import /src/main {
   count_lines, expect_same_verdict, empty, example, off_table, printed, run_in, wear_falls,
 }
-import /src/wear_tables
+import /src/models/logs
+import /src/models/wear_tables
 
 test "wear weights each band, and shows the gaps" with scenarios {
   run_in(example, () => {
