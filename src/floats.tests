@@ -1,4 +1,4 @@
-import ./wear { Weight }
+import ./wear_table { Weight }
 
 test "a difference is that of the decimals as they're written" {
   expect difference(0.0, 0.0) == 0.0

@@ -1,7 +1,7 @@
 // Estimates the wear that the gaps hide, and when a pipe will reach its limit.
 import ./floats { held_digits, shown_digits, to_digits }
 import ./life { Stage }
-import ./wear { Weight }
+import ./wear_table { Weight }
 
 pub type WearLimit = Weight where it > 0.0, "must be more than zero"
 

@@ -2,7 +2,8 @@
 import ./joining { Part }
 import ./period { Period }
 import ./rainflow { Tally }
-import ./wear { Table, Weight }
+import ./wear
+import ./wear_table { Table, Weight }
 
 // What happened from the previous summary's end, or the first one's start, to this one's end. The
 // report has a row for each stage.
@@ -42,9 +43,9 @@ pub fn stages(parts: [Part], joined: Period, weights: Table, before: Weight) -> 
     every stage in result { stage.added >= 0.0 }
   }
 
-  rises = weights.rises()
+  rises = wear.rises(weights)
   var found = List<Stage>(), tally = Tally(), from = joined.first
-  var earlier = weights.weigh(tally)
+  var earlier = wear.weigh(weights, tally)
   for part in joining.by_start(parts) {
     invariant earlier.size == weights.bands.size and every band in 0..earlier.size {
       wear.halves_from(earlier, band) == tally.halves_above(weights.floor_of(band))
@@ -55,7 +56,7 @@ pub fn stages(parts: [Part], joined: Period, weights: Table, before: Weight) -> 
       == joined.gaps.sum(gap => gap.overlap(joined.first, from))
 
     tally.append(part.summary.tally)
-    usages = weights.weigh(tally)
+    usages = wear.weigh(weights, tally)
     up_to = part.summary.period.last
     found.push(Stage {
       from,

@@ -13,6 +13,7 @@ import ./runs { Run }
 import ./summary { Summary }
 import ./summary_file
 import ./wear
+import ./wear_table
 
 // The only way that a file is written is as a whole new one, so none is overwritten or removed.
 claim never uses files except [files.read, io.save_new]
@@ -51,7 +52,7 @@ data Wear {
 
 data Life {
   table: cli.File,                  // a CSV file with the columns up_to and wear
-  before: wear.Weight = 0.0,        // the wear from before these summaries
+  before: wear_table.Weight = 0.0,  // the wear from before these summaries
   limit: forecast.WearLimit = 1.0,  // the wear at which the pipe is used up
   last: StageCount?,                // take the wear per year from just the last N summaries
 }
@@ -258,12 +259,12 @@ fn join(files: Files, options: Join) {
 // Reads a wear table and uses it. If either is refused, the message names the table's file.
 fn with_table<T: Owned>(
   file: cli.File,
-  use: fn(wear.Table) -> T fails wear.BadTable | wear.OffTable,
+  use: fn(wear_table.Table) -> T fails wear_table.BadTable | wear.OffTable,
 ) -> T {
   contents = io.read(file.path())
-  use(wear.Table.parse(contents)) catch problem {
+  use(wear_table.Table.parse(contents)) catch problem {
     reason = match problem {
-      wear.BadTable(bad) => bad.message
+      wear_table.BadTable(bad) => bad.message
       wear.OffTable(off) => "no row covers a swing of {off.swing} °C"
     }
 
@@ -274,7 +275,7 @@ fn with_table<T: Owned>(
 fn print_wear(file: cli.File, options: Wear) {
   summary = load(file)
   text = with_table(options.table, weights => {
-    usages = weights.weigh(summary.tally)
+    usages = wear.weigh(weights, summary.tally)
     weights.check_no_fall()
     report.wear_by_band(summary, usages)
   })
@@ -305,7 +306,7 @@ fn print_life(files: Files, options: Life) {
     // The join is weighed first, and as it would be saved, so that a refusal names the same swing
     // as `wear` does.
     joined.sort_counts()
-    _ = weights.weigh(joined.tally)
+    _ = wear.weigh(weights, joined.tally)
     life.stages(parts, joined.period, weights, options.before)
   })
 

@@ -1,26 +1,9 @@
 // Weights a tally with the planners' wear table, by Miner's rule: the wear of all cycles adds up.
 part proofs/wear
 
-import csv
-import system
 import ./floats { NonNegative }
 import ./rainflow { Celsius, Tally, Temperature }
-
-// A summary has fewer than 1e19 swings, so their total wear is far below the largest float.
-pub type Weight = NonNegative where it <= 1e280, "must be at most 1e280"
-
-type UpTo = Celsius where it > 0, "must be more than zero"
-
-// The swings above the previous band's limit and up to this one's, and the wear of one such cycle.
-pub data Band { up_to: UpTo, wear: Weight }
-Band is csv.Csv
-
-pub type Table { pub readonly bands: List<Band> }
-  claim every j in 0..@bands.size {
-    every i in 0..j { @bands[i].up_to < @bands[j].up_to }
-  }
-
-pub data BadTable { message: Text }
+import ./wear_table { Band, Table, Weight }
 
 // A swing that's larger than any in the table. Giving it the last band's wear would understate it.
 pub data OffTable { swing: Celsius }
@@ -30,90 +13,31 @@ pub data Usage { band: Band, cycles: Int, unfinished: Int }
 
 data Swings { size: Celsius, count: Int }
 
-// CSV lets a quoted cell span lines, so two stray quotes would swallow the bands between them.
-fn check_quotes(text: Str) {
-  var parser = csv.line_reader(',')
-  parser.max_row_bytes = system.no_limit
-  for line in text.lines() {
-    _ = parser.add_line(line)  // Any other fault is reported when the table is decoded.
-    if parser.is_mid_row() {
-      fail BadTable {
-        message: "line {parser.line}: a quote isn't closed on the line where it opens",
-      }
-    }
-  }
-}
-
-// What `trim_cells` takes off a name.
-const padding = ascii_set(" \t")
-
-// If two names differ in the spaces around them, `csv.decode` only finds the repeat in a row, and
-// gives that row's line.
-fn check_header(text: Str) {
-  var parser = csv.reader(text, ',')
-  _ = parser.next() catch _ { return }  // The later checks report a malformed header.
-  for column in ["up_to", "wear"] {
-    if parser.row.count(name => name.trim_chars(padding) == column) > 1 {
-      fail BadTable { message: "two columns have the same name, on line {parser.line}" }
-    }
-  }
-}
-
-pub fn Table.parse(file: [u8]) -> Table {
-  text = file.utf8() else fail BadTable { message: "it isn't UTF-8 text" }
-  check_header(text)
-  check_quotes(text)
-  bands = csv.decode<Band>(text, ',', csv.RecordOptions { trim_cells: true }) catch e {
-    fail BadTable { message: "{e}" }
-  }
-
-  if bands.is_empty() { fail BadTable { message: "the table has no rows" } }
-  for at in 1..bands.size {
-    if bands[at].up_to <= bands[at - 1].up_to {
-      fail BadTable {
-        message: "up_to must rise, but {bands[at].up_to} follows {bands[at - 1].up_to}",
-      }
-    }
-  }
-
-  Table { bands }
-}
-
-spec fn Table.covers(self, size: Celsius) -> Bool {
-  @bands.last() is some(top) and size <= top.up_to
-}
-
-spec fn Table.is_in_band(self, size: Celsius, band: Int) -> Bool {
-  0 <= band < @bands.size
-    and size <= @bands[band].up_to
-    and (band == 0 or size > @bands[band - 1].up_to)
-}
-
 // How many of these swings each band has.
-fn Table.count_by_band(self, swings: [Swings]) -> List<Int> {
+fn count_by_band(weights: Table, swings: [Swings]) -> List<Int> {
   claim if succeeds and every group in swings { group.size >= 0 } {
-    every band in 0..@bands.size {
+    every band in 0..weights.bands.size {
       result[band..].sum()
-        == swings.sum(group => if group.size > @floor_of(band) { group.count } else { 0 })
+        == swings.sum(group => if group.size > weights.floor_of(band) { group.count } else { 0 })
     }
   }
 
-  claim succeeds == every group in swings { @covers(group.size) }
+  claim succeeds == every group in swings { weights.covers(group.size) }
   claim if succeeds {
-    result.size == @bands.size and result.sum() == swings.sum(group => group.count)
+    result.size == weights.bands.size and result.sum() == swings.sum(group => group.count)
   }
 
   claim if succeeds {
-    every band in 0..@bands.size {
+    every band in 0..weights.bands.size {
       result[band]
-        == swings.sum(group => if @is_in_band(group.size, band) { group.count } else { 0 })
+        == swings.sum(group => if weights.is_in_band(group.size, band) { group.count } else { 0 })
     }
   }
 
-  var totals = List.filled(@bands.size, 0)
+  var totals = List.filled(weights.bands.size, 0)
   for found in swings {
-    band = @bands.partition_point(band => band.up_to < found.size)
-    if band == @bands.size { fail OffTable { swing: found.size } }
+    band = weights.bands.partition_point(band => band.up_to < found.size)
+    if band == weights.bands.size { fail OffTable { swing: found.size } }
     totals[band] += found.count
   }
 
@@ -146,14 +70,9 @@ spec fn swing_at(tally: Tally, at: Int) -> Celsius {
   rainflow.distance(tally.unpaired[at], tally.unpaired[at + 1])
 }
 
-spec fn Table.covers_all(self, tally: Tally) -> Bool {
-  (every size, _ in tally.counts { @covers(size) })
-    and every at in 0..tally.unpaired.size - 1 { @covers(swing_at(tally, at)) }
-}
-
-// The size that this band's swings are larger than.
-pub spec fn Table.floor_of(self, band: Int) -> Celsius {
-  if 0 < band <= @bands.size { @bands[band - 1].up_to } else { -1 }
+spec fn covers_all(weights: Table, tally: Tally) -> Bool {
+  (every size, _ in tally.counts { weights.covers(size) })
+    and every at in 0..tally.unpaired.size - 1 { weights.covers(swing_at(tally, at)) }
 }
 
 // The half cycles in this band and all higher ones.
@@ -163,32 +82,32 @@ pub spec fn halves_from(usages: [Usage], band: Int) -> Int {
   usages[band..].sum(usage => 2 * usage.cycles + usage.unfinished)
 }
 
-pub fn Table.weigh(self, tally: Tally) -> List<Usage> {
+pub fn weigh(weights: Table, tally: Tally) -> List<Usage> {
   // A tally is refused if it has a swing beyond the table, and only then.
-  claim succeeds == @covers_all(tally)
+  claim succeeds == covers_all(weights, tally)
 
   // Every cycle is counted in the band that its size is in, and in no other.
   claim if succeeds {
-    result.size == @bands.size and every band in 0..@bands.size {
-      identical(result[band].band, @bands[band])
+    result.size == weights.bands.size and every band in 0..weights.bands.size {
+      identical(result[band].band, weights.bands[band])
         and result[band].cycles
           == tally.counts.entry_list()
-            .sum(entry => if @is_in_band(entry.key, band) { entry.value } else { 0 })
+            .sum(entry => if weights.is_in_band(entry.key, band) { entry.value } else { 0 })
     }
   }
 
   // So is every swing between two unpaired points.
   claim if succeeds {
-    every band in 0..@bands.size {
+    every band in 0..weights.bands.size {
       result[band].unfinished == range_list(0, max(tally.unpaired.size - 1, 0))
-        .count(at => @is_in_band(swing_at(tally, at), band))
+        .count(at => weights.is_in_band(swing_at(tally, at), band))
     }
   }
 
   // So the bands from any one on hold just the half cycles that are too large for those below it.
   claim if succeeds {
-    every band in 0..@bands.size {
-      halves_from(result, band) == tally.halves_above(@floor_of(band))
+    every band in 0..weights.bands.size {
+      halves_from(result, band) == tally.halves_above(weights.floor_of(band))
     }
   }
 
@@ -201,26 +120,26 @@ pub fn Table.weigh(self, tally: Tally) -> List<Usage> {
     result.sum(usage => usage.unfinished) == max(tally.unpaired.size - 1, 0)
   }
 
-  cycles = @count_by_band(whole_cycles(tally))
-  unfinished = @count_by_band(unfinished_swings(tally.unpaired))
-  usages = List.filled_by(@bands.size, at => Usage {
-    band: @bands[at],
+  cycles = count_by_band(weights, whole_cycles(tally))
+  unfinished = count_by_band(weights, unfinished_swings(tally.unpaired))
+  usages = List.filled_by(weights.bands.size, at => Usage {
+    band: weights.bands[at],
     cycles: cycles[at],
     unfinished: unfinished[at],
   })
 
-  prove every band in 0..@bands.size {
+  prove every band in 0..weights.bands.size {
     halves_from(usages, band) == 2 * cycles[band..].sum() + unfinished[band..].sum()
   } by {
     halves_of_columns(usages, cycles, unfinished, band)
   }
 
-  prove every band in 0..@bands.size {
-    cycles[band..].sum() == rainflow.cycles_above(tally.counts, @floor_of(band))
+  prove every band in 0..weights.bands.size {
+    cycles[band..].sum() == rainflow.cycles_above(tally.counts, weights.floor_of(band))
   }
 
-  prove every band in 0..@bands.size {
-    unfinished[band..].sum() == rainflow.swings_above(tally.unpaired, @floor_of(band))
+  prove every band in 0..weights.bands.size {
+    unfinished[band..].sum() == rainflow.swings_above(tally.unpaired, weights.floor_of(band))
   }
 
   usages
@@ -251,32 +170,19 @@ pub fn total(usages: [Usage]) -> F64 {
   usages.sum(usage => usage.cycle_wear()) + usages.sum(usage => usage.unfinished_wear())
 }
 
-// This isn't part of `parse`, since a swing beyond the table is reported first.
-pub fn Table.check_no_fall(self) {
-  // A table is refused if its wear falls from one row to the next, and only then.
-  claim succeeds == every at in 1..@bands.size { @bands[at - 1].wear <= @bands[at].wear }
-
-  for at in 1..@bands.size {
-    if @bands[at].wear < @bands[at - 1].wear {
-      fail BadTable {
-        message: "the wear falls at up_to {@bands[at].up_to}, so a growing swing would undo wear",
-      }
-    }
-  }
-}
-
 // How much more a cycle wears in each band than in the band before it.
-pub fn Table.rises(self) -> List<NonNegative> {
-  claim succeeds == every at in 1..@bands.size { @bands[at - 1].wear <= @bands[at].wear }
+pub fn rises(weights: Table) -> List<NonNegative> {
+  claim succeeds
+    == every at in 1..weights.bands.size { weights.bands[at - 1].wear <= weights.bands[at].wear }
 
-  @check_no_fall()
-  var rises = List<NonNegative>(), below: Weight = 0.0
-  for band in @bands {
-    rises.push(floats.difference(band.wear, below))
+  weights.check_no_fall()
+  var found = List<NonNegative>(), below: Weight = 0.0
+  for band in weights.bands {
+    found.push(floats.difference(band.wear, below))
     below = band.wear
   }
 
-  rises
+  found
 }
 
 fn Usage.half_cycles(self) -> Int { 2 * @cycles + @unfinished }

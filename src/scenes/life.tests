@@ -7,7 +7,7 @@ import /src/main {
 import /src/models/lives
 import /src/models/logs
 import /src/models/wear_tables
-import /src/wear
+import /src/wear_table
 
 test "life has a row for each summary, in order of time" with scenarios {
   run_in(quarter, () => {
@@ -85,7 +85,7 @@ test "life prints what the planners' rules give, or refuses as wear does" (
 test "whatever the wears, no row is negative or changed by a later one, and they add up" (
   first: logs.Step,
   later: List<logs.Step>,
-  wears: [wear.Weight; 4],
+  wears: [wear_table.Weight; 4],
 ) with scenarios {
   [a, b, c, d] = wears.sorted() else panic("there are four")
   run_in(empty, () => {
