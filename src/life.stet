@@ -15,6 +15,7 @@ pub fn Stage.watched(self) -> Duration { @up_to - @from - @in_gaps }
 pub fn stages(parts: [Part], joined: Period, weights: Table, before: Weight) -> List<Stage> {
   spec ordered = joining.by_start(parts)
   proved require parts.size > 0 and ordered[parts.size - 1].summary.period.last == joined.last
+  proved require weights.never_falls()
 
   // Each stage runs from where the one before it ended, to its own summary's end.
   claim if succeeds {

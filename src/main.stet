@@ -12,7 +12,7 @@ import ./report
 import ./runs { Run }
 import ./summary { Summary }
 import ./summary_file
-import ./wear
+import ./wear { Weighing }
 import ./wear_table
 
 // The only way that a file is written is as a whole new one, so none is overwritten or removed.
@@ -256,13 +256,14 @@ fn join(files: Files, options: Join) {
   save(joining.join(parts), options.out)
 }
 
-// Reads a wear table and uses it. If either is refused, the message names the table's file.
-fn with_table<T: Owned>(
+// Weighs a summary with the table in this file, and uses that. Any refusal names the file.
+fn with_weighing<T: Owned>(
+  summary: Summary,
   file: cli.File,
-  use: fn(wear_table.Table) -> T fails wear_table.BadTable | wear.OffTable,
+  use: fn(Weighing) -> T fails wear.OffTable,
 ) -> T {
   contents = io.read(file.path())
-  use(wear_table.Table.parse(contents)) catch problem {
+  use(Weighing(wear_table.Table.parse(contents), summary.tally)) catch problem {
     reason = match problem {
       wear_table.BadTable(bad) => bad.message
       wear.OffTable(off) => "no row covers a swing of {off.swing} °C"
@@ -274,12 +275,8 @@ fn with_table<T: Owned>(
 
 fn print_wear(file: cli.File, options: Wear) {
   summary = load(file)
-  text = with_table(options.table, weights => {
-    usages = wear.weigh(weights, summary.tally)
-    weights.check_no_fall()
-    report.wear_by_band(summary, usages)
-  })
-
+  text =
+    with_weighing(summary, options.table, weighing => report.wear_by_band(summary, weighing.usages))
   io.write_stdout(text)
 }
 
@@ -302,12 +299,12 @@ fn print_life(files: Files, options: Life) {
 
   parts = files.map(file => Part { name: file.text(), summary: load(file) })
   var joined = joining.join(parts)
-  stages = with_table(options.table, weights => {
-    // The join is weighed first, and as it would be saved, so that a refusal names the same swing
-    // as `wear` does.
-    joined.sort_counts()
-    _ = wear.weigh(weights, joined.tally)
-    life.stages(parts, joined.period, weights, options.before)
+
+  // The counts are put in the order that they'd be saved in, so that a refusal names the same swing
+  // as `wear` does.
+  joined.sort_counts()
+  stages = with_weighing(joined, options.table, weighing => {
+    life.stages(parts, joined.period, weighing.weights, options.before)
   })
 
   // A number that's too large for an Int is more than all the stages.

@@ -163,6 +163,21 @@ pub spec fn never_falls(usages: [Usage]) -> Bool {
   every at in 1..usages.size { usages[at - 1].band.wear <= usages[at].band.wear }
 }
 
+// A tally that's been weighed with a table which passed every check. `wear` and `life` both start
+// from one, so they refuse the same tables, in the same words.
+pub type Weighing { pub readonly weights: Table, pub readonly usages: List<Usage> }
+  claim @weights.never_falls() and never_falls(@usages)
+
+// A swing beyond the table is reported before a fall in its wear.
+pub fn Weighing.new(take weights: Table, tally: Tally) -> Weighing {
+  // A table is refused for one of those, and for nothing else.
+  claim succeeds == (covers_all(weights, tally) and weights.never_falls())
+
+  usages = weigh(weights, tally)
+  weights.check_no_fall()
+  Weighing { weights, usages }
+}
+
 pub fn total(usages: [Usage]) -> F64 {
   // No total comes from a table whose wear falls, which may have been cut short.
   proved require never_falls(usages)
@@ -172,10 +187,8 @@ pub fn total(usages: [Usage]) -> F64 {
 
 // How much more a cycle wears in each band than in the band before it.
 pub fn rises(weights: Table) -> List<NonNegative> {
-  claim succeeds
-    == every at in 1..weights.bands.size { weights.bands[at - 1].wear <= weights.bands[at].wear }
+  proved require weights.never_falls()
 
-  weights.check_no_fall()
   var found = List<NonNegative>(), below: Weight = 0.0
   for band in weights.bands {
     found.push(floats.difference(band.wear, below))

@@ -69,10 +69,15 @@ pub fn Table.parse(file: [u8]) -> Table {
   Table { bands }
 }
 
+// Whether no band's cycle wears less than one in the band before it.
+pub spec fn Table.never_falls(self) -> Bool {
+  every at in 1..@bands.size { @bands[at - 1].wear <= @bands[at].wear }
+}
+
 // This isn't part of `parse`, since a swing beyond the table is reported first.
 pub fn Table.check_no_fall(self) {
   // A table is refused if its wear falls from one row to the next, and only then.
-  claim succeeds == every at in 1..@bands.size { @bands[at - 1].wear <= @bands[at].wear }
+  claim succeeds == @never_falls()
 
   for at in 1..@bands.size {
     if @bands[at].wear < @bands[at - 1].wear {
