@@ -1,9 +1,8 @@
 // Weights a tally with the planners' wear table, by Miner's rule: the wear of all cycles adds up.
 part proofs/wear
 
-import ./floats { NonNegative }
 import ./rainflow { Celsius, Tally, Temperature }
-import ./wear_table { Band, Table, Weight }
+import ./wear_table { Band, Table }
 
 // A swing that's larger than any in the table. Giving it the last band's wear would understate it.
 pub data OffTable { swing: Celsius }
@@ -183,49 +182,4 @@ pub fn total(usages: [Usage]) -> F64 {
   proved require never_falls(usages)
 
   usages.sum(usage => usage.cycle_wear()) + usages.sum(usage => usage.unfinished_wear())
-}
-
-// How much more a cycle wears in each band than in the band before it.
-pub fn rises(weights: Table) -> List<NonNegative> {
-  proved require weights.never_falls()
-
-  var found = List<NonNegative>(), below: Weight = 0.0
-  for band in weights.bands {
-    found.push(floats.difference(band.wear, below))
-    below = band.wear
-  }
-
-  found
-}
-
-fn Usage.half_cycles(self) -> Int { 2 * @cycles + @unfinished }
-
-// The wear that was added between two weighings of a growing tally. Subtracting their totals would
-// lose a small wear beside a large one. So each band's rise is charged for the half cycles that
-// have newly reached that band or a higher one. Swings only grow, so no term is negative.
-pub fn added(earlier: [Usage], later: [Usage], rises: [NonNegative]) -> F64 {
-  require earlier.size == rises.size, later.size == rises.size
-  proved require every band in 0..rises.size {
-    halves_from(earlier, band) <= halves_from(later, band)
-  }
-
-  claim result >= 0.0
-
-  var amount = 0.0, arrivals = 0
-  for band in reverse 0..rises.size {
-    invariant amount >= 0.0 and arrivals == halves_from(later, band) - halves_from(earlier, band)
-
-    arrivals += later[band].half_cycles() - earlier[band].half_cycles()
-    prove arrivals == halves_from(later, band) - halves_from(earlier, band) by {
-      peel_band(later, band)
-      peel_band(earlier, band)
-    }
-
-    prove arrivals >= 0
-    prove 0.0 <= F64(arrivals) / 2.0 <= 1e19
-    prove F64(arrivals) / 2.0 * rises[band] >= 0.0
-    amount += F64(arrivals) / 2.0 * rises[band]
-  }
-
-  amount
 }

@@ -16,12 +16,6 @@ proof fn one_group_per_swing(points: [Temperature], groups: [Swings], least: Cel
   }
 }
 
-proof fn peel_band(usages: [Usage], band: Int) {
-  require 0 <= band < usages.size
-  claim halves_from(usages, band)
-    == 2 * usages[band].cycles + usages[band].unfinished + halves_from(usages, band + 1)
-}
-
 proof fn halves_of_columns(usages: [Usage], cycles: [Int], unfinished: [Int], band: Int) {
   require 0 <= band <= usages.size, cycles.size == usages.size, unfinished.size == usages.size
   require every at in 0..usages.size {
