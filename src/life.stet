@@ -112,7 +112,7 @@ pub fn stages(parts: [Part], joined: Period, weights: Table, before: Weight) -> 
       up_to,
       in_gaps: joined.time_in_gaps(from, up_to),
       added: added_wear(earlier, usages, rises),
-      total: before + wear.total(usages),
+      total: before + wear.Totals(usages).overall(),
     })
 
     from = up_to

@@ -59,22 +59,20 @@ pub fn wear_by_band(summary: Summary, usages: [Usage]) -> Text {
   proved require wear.never_falls(usages)
 
   var bands: List<List<Text>> = [["Up to °C", "Cycles", "Unfinished", "Wear"]]
-  var of_cycles = 0.0, of_unfinished = 0.0
   for usage in usages {
     amount = usage.cycle_wear() + usage.unfinished_wear()
     bands.push(["{usage.band.up_to}", "{usage.cycles}", "{usage.unfinished}", wear_text(amount)])
-    of_cycles += usage.cycle_wear()
-    of_unfinished += usage.unfinished_wear()
   }
 
-  totals: List<List<Text>> = [
-    ["Wear from cycles", wear_text(of_cycles)],
-    ["Wear from unfinished swings", wear_text(of_unfinished)],
-    ["Total wear", total_text(wear.total(usages), summary)],
+  totals = wear.Totals(usages)
+  closing: List<List<Text>> = [
+    ["Wear from cycles", wear_text(totals.of_cycles)],
+    ["Wear from unfinished swings", wear_text(totals.of_unfinished)],
+    ["Total wear", total_text(totals.overall(), summary)],
   ]
 
   by_band = unicode.format_table(bands, [:right, :right, :right, :right])
-  "{heading(summary)}\n{by_band}\n{unicode.format_table(totals, [])}"
+  "{heading(summary)}\n{by_band}\n{unicode.format_table(closing, [])}"
 }
 
 // The date that's this many days later. A Date ends with the year 9999, but the calendar repeats

@@ -162,6 +162,20 @@ pub spec fn never_falls(usages: [Usage]) -> Bool {
   every at in 1..usages.size { usages[at - 1].band.wear <= usages[at].band.wear }
 }
 
+pub data Totals { of_cycles: F64, of_unfinished: F64 }
+
+pub fn Totals.new(usages: [Usage]) -> Totals {
+  // No total comes from a table whose wear falls, which may have been cut short.
+  proved require never_falls(usages)
+
+  Totals {
+    of_cycles: usages.sum(usage => usage.cycle_wear()),
+    of_unfinished: usages.sum(usage => usage.unfinished_wear()),
+  }
+}
+
+pub fn Totals.overall(self) -> F64 { @of_cycles + @of_unfinished }
+
 // A tally that's been weighed with a table which passed every check. `wear` and `life` both start
 // from one, so they refuse the same tables, in the same words.
 pub type Weighing { pub readonly weights: Table, pub readonly usages: List<Usage> }
@@ -175,11 +189,4 @@ pub fn Weighing.new(take weights: Table, tally: Tally) -> Weighing {
   usages = weigh(weights, tally)
   weights.check_no_fall()
   Weighing { weights, usages }
-}
-
-pub fn total(usages: [Usage]) -> F64 {
-  // No total comes from a table whose wear falls, which may have been cut short.
-  proved require never_falls(usages)
-
-  usages.sum(usage => usage.cycle_wear()) + usages.sum(usage => usage.unfinished_wear())
 }
