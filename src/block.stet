@@ -6,8 +6,11 @@ import decimal
 import time
 import ./period { Interval, Row }
 import ./rainflow { Celsius, Temperature }
-import ./runs { Runs }
+import ./runs { Run, Runs }
 import ./summary { Sensor, Summary, fits_in_list }
+
+// The summary is none if the block has no rows, and the run is none if it has no readings.
+pub data Block { summary: Summary?, longest_run: Run? }
 
 pub data BadLine { line: Int, message: Text }
 
@@ -18,10 +21,11 @@ pub type FalseValue = Celsius where -1_000_000 <= it <= 1_000_000
 pub unique type Reader {
   pub readonly interval: Interval,
   pub readonly ignored: List<FalseValue>,
+  pub readonly lines_read: Int = 0,
   parser: csv.LineReader,
   header_line: Int? = none,
   summary: Summary? = none,
-  pub readonly runs: Runs = Runs(),
+  runs: Runs = Runs(),
   // The rows so far, which only the claims see.
   pub readonly series: ProofOnly<List<Row>> = proof_only([]),
 }
@@ -37,15 +41,26 @@ pub unique type Reader {
 
 pub fn Reader.new(interval: Interval, ignored: List<FalseValue>) -> Reader {
   claim result.interval == interval and result.ignored == ignored and result.series == []
+  claim result.lines_read == 0
 
   Reader { interval, ignored, parser: csv.named_line_reader(',') }
 }
 
+// A line without its ending, or the byte-order mark that may start a file.
+fn content_of(line: [u8], is_first: Bool) -> [u8] {
+  content = line.strip_suffix("\r\n") else line[..line.size - 1]
+  if is_first { content.strip_prefix("\u{feff}") else content } else { content }
+}
+
+// Takes the file's next line, with its ending.
 pub fn Reader.add_line(edit self, line: [u8]) {
+  proved require line.size > 0 and line[line.size - 1] == '\n'
   claim @interval == old @interval and @ignored == old @ignored
+  claim @lines_read == old @lines_read + 1
 
   // The line goes to the CSV reader, once.
-  claim csv.LineReader.add_line.calls.size == 1 and csv.LineReader.add_line(_, line) called
+  claim csv.LineReader.add_line.calls.size == 1
+    and csv.LineReader.add_line(_, content_of(line, old @lines_read == 0)) called
 
   // No row runs on into the next line, so none can swallow the rows below it.
   claim if succeeds { not @parser.is_mid_row() }
@@ -69,7 +84,8 @@ pub fn Reader.add_line(edit self, line: [u8]) {
 
   claim if old @summary is some(was) { @summary is some(now) and now.sensor == was.sensor }
 
-  outcome = @parser.add_line(line)
+  outcome = @parser.add_line(content_of(line, @lines_read == 0))
+  @lines_read += 1
   if @parser.is_mid_row() {
     fail bad_row(@parser, "a quote isn't closed on the line where it opens")
   }
@@ -82,21 +98,30 @@ pub fn Reader.add_line(edit self, line: [u8]) {
   }
 }
 
-// Returns none if the block has no rows.
-pub fn Reader.finish(take self) -> Summary? {
+const no_line_ending = "it has no line ending, so the file may be cut short."
+  + " If the file is whole, adding one will do"
+
+// `rest` is whatever the file has after its last line ending.
+pub fn Reader.finish(take self, rest: [u8]) -> Block {
   // The result has the sensor of the rows so far.
   claim if succeeds and @summary is some(so_far) {
-    result is some(found) and found.sensor == so_far.sensor
+    result.summary is some(found) and found.sensor == so_far.sensor
   }
 
   // It's exactly what one run over the block's rows gives.
-  claim if succeeds { summarizes(result, @series) }
+  claim if succeeds {
+    summarizes(result.summary, @series) and result.longest_run == @runs.longest
+  }
 
-  // It's refused if its header is bad, and only then.
-  claim succeeds == is_header(@parser.names)
+  // It's refused if it's cut inside a line or its header is bad, and only then.
+  claim succeeds == (rest.is_empty() and is_header(@parser.names))
+
+  if not rest.is_empty() {
+    fail BadLine { line: @lines_read + 1, message: no_line_ending }
+  }
 
   check_header(@parser.names, @header_line else 1)
-  @summary
+  Block { summary: @summary, longest_run: @runs.longest }
 }
 
 // Without this, an empty file or a single line of anything would pass as a block.

@@ -4,8 +4,8 @@ const header = "sensor,time,celsius\n"
 
 fn summarize(text: Str, ignored: List<FalseValue> = []) -> Summary? {
   var reader = Reader(1m, ignored)
-  for line in text.lines() { reader.add_line(line) }
-  reader.finish()
+  for line in text.lines() { reader.add_line("{line}\n") }
+  reader.finish("").summary
 }
 
 fn problem_in(text: Str, ignored: List<FalseValue> = []) -> Text {

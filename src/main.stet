@@ -3,13 +3,12 @@ import big
 import cli
 import io
 import system
-import ./block
+import ./block { Block }
 import ./forecast { Forecast }
 import ./joining { Part }
 import ./life
 import ./period { Interval }
 import ./report
-import ./runs { Run }
 import ./summary { Summary }
 import ./summary_file
 import ./wear { Weighing }
@@ -105,20 +104,8 @@ fn buffer_line(edit input: io.Reader) -> Int? {
   none
 }
 
-// A line without its ending, or the byte-order mark that may start a file.
-fn content_of(line: [u8], is_first: Bool) -> [u8] {
-  content = line.strip_suffix("\r\n") else line[..line.size - 1]
-  if is_first { content.strip_prefix("\u{feff}") else content } else { content }
-}
-
-const no_line_ending = "it has no line ending, so the file may be cut short."
-  + " If the file is whole, adding one will do"
-
-// The summary is none if the block has no rows, and the run is none if it has no readings.
-data Block { summary: Summary?, longest_run: Run? }
-
 fn read_block(file: cli.File, interval: Interval, ignored: List<block.FalseValue>) -> Block {
-  // A bad line is never skipped, and the block's summary is the reader's, with these options.
+  // A bad line is never skipped, and the block is what the reader found, with these options.
   claim before block.Reader.add_line(reader, _) {
     reader.interval == interval and reader.ignored == ignored
   }
@@ -126,7 +113,7 @@ fn read_block(file: cli.File, interval: Interval, ignored: List<block.FalseValue
   claim if succeeds {
     block.Reader.add_line never failed
       and last block.Reader.finish returned found
-      and identical(found, result.summary)
+      and identical(found, result)
   }
 
   // This file is read to its end, so a read that fails can't leave part of a block.
@@ -134,9 +121,10 @@ fn read_block(file: cli.File, interval: Interval, ignored: List<block.FalseValue
   claim if succeeds { buffer_line never failed and last buffer_line returned none }
 
   // No line is passed over.
-  claim before block.Reader.add_line(_, line) {
+  claim before block.Reader.add_line(reader, line) {
     last buffer_line(input) returned some(size)
-      and line == content_of(input.buffered()[..size], input.position() == 0)
+      and line == input.buffered()[..size]
+      and (reader.lines_read == 0) == (input.position() == 0)
   }
 
   // A file is only counted if it ends at a line's end, and the reader got as many lines as it has.
@@ -149,30 +137,25 @@ fn read_block(file: cli.File, interval: Interval, ignored: List<block.FalseValue
   }
 
   {
-    var input = io.reader(file.path()), reader = block.Reader(interval, ignored), number = 1
+    var input = io.reader(file.path()), reader = block.Reader(interval, ignored)
     while buffer_line(edit input) is some(size) {
       invariant input.name == file.path().display() and input.end == system.no_limit
       invariant every contents: List<u8> {
         if io.holds(file.path().display(), contents) {
           input.position() <= contents.size
             and (input.position() == 0 or contents[input.position() - 1] == '\n')
-            and number - 1 == contents[..input.position()].count(byte => byte == '\n')
+            and reader.lines_read == contents[..input.position()].count(byte => byte == '\n')
         }
       }
 
-      invariant block.Reader.add_line.calls.size == number - 1
+      invariant block.Reader.add_line.calls.size == reader.lines_read
+      invariant (reader.lines_read == 0) == (input.position() == 0)
 
-      reader.add_line(content_of(input.buffered()[..size], input.position() == 0))
+      reader.add_line(input.buffered()[..size])
       input.skip(size)
-      number += 1
     }
 
-    if not input.buffered().is_empty() {
-      fail block.BadLine { line: number, message: no_line_ending }
-    }
-
-    longest_run = reader.runs.longest
-    Block { summary: reader.finish(), longest_run }
+    reader.finish(input.buffered())
   } catch block.BadLine(bad) {
     fail Refused { message: "{file.text()}: line {bad.line}: {bad.message}" }
   }
