@@ -205,14 +205,8 @@ fn count(files: Files, options: Count) {
   var parts = List<Part>(), warnings = List<Text>()
   for file in files {
     found = read_block(file, options.interval, options.ignore)
-    match found.summary {
-      some(summary) => parts.push(Part { name: file.text(), summary })
-      none => warnings.push("{file.text()}: it has no rows, so it adds nothing")
-    }
-
-    if found.longest_run is some(longest) and longest.may_be_frozen() {
-      warnings.push("{file.text()}: {report.frozen(longest)}")
-    }
+    if report.warning(found) is some(warning) { warnings.push("{file.text()}: {warning}") }
+    if found.summary is some(summary) { parts.push(Part { name: file.text(), summary }) }
   }
 
   if parts.is_empty() { fail Refused { message: "there are no rows" } }

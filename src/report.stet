@@ -2,11 +2,11 @@
 import printf
 import time
 import unicode
+import ./block { Block }
 import ./floats
 import ./forecast { DaysLeft, Forecast }
 import ./joining { Conflict }
 import ./life
-import ./runs { Run }
 import ./summary { Summary }
 import ./wear { Usage }
 
@@ -136,7 +136,11 @@ pub fn conflict(found: Conflict) -> Text {
   "{found.earlier.name} and {found.later.name} {reason}"
 }
 
-pub fn frozen(run: Run) -> Text {
+// What `count` says of a block that may not be what it seems.
+pub fn warning(found: Block) -> Text? {
+  if found.summary is none { return "it has no rows, so it adds nothing" }
+  run = try found.longest_run
+  if not run.may_be_frozen() { return none }
   times = "from {time_text(run.from)} to {time_text(run.to)}"
   "the logger may be frozen, since it read {run.temperature} °C {times}"
 }
