@@ -175,6 +175,24 @@ fn load(file: cli.File) -> Summary {
   }
 }
 
+fn load_parts(files: Files) -> List<Part> {
+  // There's one part for each file, with the summary that it holds.
+  claim if succeeds {
+    result.size == files.size and every i in 0..files.size {
+      any load(file) returned summary {
+        identical(file, files[i]) and identical(summary, result[i].summary)
+      }
+    }
+  }
+
+  files.map(file => Part { name: file.text(), summary: load(file) })
+}
+
+// Whether these are the parts that were loaded from all of these files.
+spec fn are_loaded_from(parts: [Part], files: Files) -> Bool {
+  any load_parts(given) returned loaded { identical(given, files) and identical(loaded, parts) }
+}
+
 fn save(summary: Summary, file: cli.File) { io.save_new(file.path(), summary_file.encode(summary)) }
 
 fn warn(message: Str) { Log.line("cycles: warning: {system.unquoted_line(message)}") }
@@ -216,21 +234,14 @@ fn count(files: Files, options: Count) {
 
 fn join(files: Files, options: Join) {
   // No summary is left out of the join.
-  claim before joining.join(parts) {
-    parts.size == files.size and every i in 0..files.size {
-      any load(file) returned summary {
-        identical(file, files[i]) and identical(summary, parts[i].summary)
-      }
-    }
-  }
+  claim before joining.join(parts) { are_loaded_from(parts, files) }
 
   // If it succeeds, there's a summary where it was asked for.
   claim if succeeds {
     any io.save_new(path, _, _) returned _ { path == options.out.path() }
   }
 
-  parts = files.map(file => Part { name: file.text(), summary: load(file) })
-  save(joining.join(parts), options.out)
+  save(joining.join(load_parts(files)), options.out)
 }
 
 // Weighs a summary with the table in this file, and uses that. Any refusal names the file.
@@ -260,21 +271,15 @@ fn print_wear(file: cli.File, options: Wear) {
 fn print_life(files: Files, options: Life) {
   // The stages are those of every summary, with the gaps of their own join.
   claim before life.stages(parts, whole, _, _) {
-    parts.size == files.size
-      and (every i in 0..files.size {
-        any load(file) returned summary {
-          identical(file, files[i]) and identical(summary, parts[i].summary)
-        }
-      })
-      and any joining.join(given) returned summary {
-        identical(given, parts) and summary.period == whole
-      }
+    are_loaded_from(parts, files) and any joining.join(given) returned summary {
+      identical(given, parts) and summary.period == whole
+    }
   }
 
   // It saves nothing.
   claim never uses files except [files.read]
 
-  parts = files.map(file => Part { name: file.text(), summary: load(file) })
+  parts = load_parts(files)
   var joined = joining.join(parts)
 
   // The counts are put in the order that they'd be saved in, so that a refusal names the same swing
