@@ -124,20 +124,6 @@ pub fn Reader.finish(take self, rest: [u8]) -> Block {
   Block { summary: @summary, longest_run: @runs.longest }
 }
 
-// Without this, an empty file or a single line of anything would pass as a block.
-fn check_header(names: [Text], line: Int) {
-  claim succeeds == is_header(names)
-
-  for column in ["sensor", "time", "celsius"] {
-    match names.count(name => name.trim() == column) {
-      0 => fail BadLine { line, message: "expected a header with sensor, time and celsius" }
-      1 => {}
-      // The CSV reader only finds those that have the same spaces around them.
-      else => fail BadLine { line, message: "two columns have the same name" }
-    }
-  }
-}
-
 fn Reader.add_row(edit self) {
   // A row that has a time is never dropped, and if it has no temperature it's in a gap.
   claim if succeeds
@@ -194,10 +180,30 @@ fn bad_row(parser: csv.LineReader, message: Str) -> BadLine {
   BadLine { line: parser.line, message }
 }
 
+// A header is judged in three places, and the fault that's met first is the one that's reported.
+// 1. The CSV reader refuses a name that's repeated exactly, as soon as it reads the header.
+// 2. `cell` refuses a missing column when the first row needs it, and gives that row's line.
+// 3. `check_header` has the last word, once every line has passed, and gives the header's line. It
+//    finds a missing column if there was no row, and a repeat that differs in its spaces.
+// So to call `check_header` any sooner would change which message and line a planner gets.
 fn cell(parser: csv.LineReader, column: Str) -> Str {
   at = parser.names.find_where(name => name.trim() == column)
     else fail bad_row(parser, "the header has no column named {column}")
   parser.row[at].trim()
+}
+
+// Without this, an empty file or a single line of anything would pass as a block.
+fn check_header(names: [Text], line: Int) {
+  claim succeeds == is_header(names)
+
+  for column in ["sensor", "time", "celsius"] {
+    match names.count(name => name.trim() == column) {
+      0 => fail BadLine { line, message: "expected a header with sensor, time and celsius" }
+      1 => {}
+      // The CSV reader only finds those that have the same spaces around them.
+      else => fail BadLine { line, message: "two columns have the same name" }
+    }
+  }
 }
 
 const not_a_temperature = "expected a temperature from -273.15 to 5000"
