@@ -24,55 +24,49 @@
     have under 7 watched days. Only those rows need enough watched time.
 
 ## Other rules
-- A period runs from its first row to its last, empty or not.
-- An empty row's sensor and time are checked like any other's. A row whose sensor, time and
-  temperature are all empty is skipped, whatever its other columns hold.
+**Blocks and wear tables**
+- Both must be UTF-8, even in the columns that are ignored. A block's row may have at most 1 MiB.
+- A block's columns may be in any order, and others are ignored. Spaces around a column's name or a
+  cell don't count.
+- A block's header is refused if it names `sensor`, `time` or `celsius` twice, or repeats any other
+  name exactly. A wear table's is refused if it names `up_to` or `wear` twice, whatever spaces or
+  tabs are around them, and that comes before any other fault, unless the table isn't UTF-8. Either
+  refusal gives the header's line, counting any blank lines above it.
+- A block whose header lacks a column is refused on its first row's line, even if that row's cells
+  are empty, or on the header's line if there's no such row.
+- A row is blank if its sensor, time and temperature are all empty, whatever its other columns hold.
+  A blank row doesn't end a run. Any other row's sensor and time are checked, even if it's empty or
+  its reading is ignored.
+- Temperatures are rounded to a hundredth of a degree from all their digits as written, with ties to
+  even. Swings aren't binned or filtered any further.
+- A wear table's `up_to` may have at most two decimals, like an `--ignore` value. Zeros at the end
+  don't count, and either may have an exponent. So `-9999.000` and `-9.999e3` both mean -9999.
+- There's no default interval, since a guess could hide a gap.
+
+**Summaries**
+- A period runs from its first row to its last, empty or not. Two periods overlap if they share even
+  one instant.
+- Sensors' names must match exactly. A report shows a control character in a name as U+FFFD.
+- Times are kept to the microsecond, and shown in UTC.
 - In a join, gaps with no reading between them become one. Gaps that meet at a reading stay two.
 - Rows with no reading at all make a summary that can be joined, with `Readings  0`, one gap over
   its whole period (`0s` for one row), `Unpaired °C  none` and no wear.
 - Swings are paired across a gap. Whatever happened inside it isn't counted, so the gap is listed
   beside the counts and the wear.
-- There's no default interval, since a guess could hide a gap.
-- There's no interpolation between the bands of a wear table. Unfinished swings only count as half
-  cycles when weighing, so that a summary can still be joined.
-- Temperatures are rounded to a hundredth of a degree from all their digits as written, with ties to
-  even. Swings aren't binned or filtered any further, so give noise a band with no wear.
-- A temperature below -273.15 or above 5000 °C is refused, since it's a logger's error code, unless
-  it's ignored.
-- A row whose reading is ignored isn't blank, so it still needs its sensor and time.
-- Zeros at the end of an `--ignore` value don't count as decimals, and it may have an exponent, as
-  a wear table's `up_to` may. So `-9999.000` and `-9.999e3` both mean -9999.
-- Sensors' names must match exactly, apart from spaces around a CSV cell. A report shows a control
-  character in a name as U+FFFD.
-- A block's columns may be in any order, and others are ignored. Spaces around a column's name don't
-  count, and a header that names `sensor`, `time` or `celsius` twice is refused. So is one that
-  repeats any other name exactly.
-- A block whose header lacks a column is refused on its first row's line, even if that row's cells
-  are empty, or on the header's line if there's no such row.
-- A wear table whose header names `up_to` or `wear` twice, whatever spaces or tabs are around them,
-  is refused for that before any other fault, unless it isn't UTF-8. In a table or a block, the
-  refusal of a repeated name gives the header's line, counting any blank lines above it.
-- Two periods overlap if they share even one instant. A period includes its gaps, so a late month
-  can't be joined into a year that already spans it. Join the months again instead.
-- An empty row, an ignored reading and a late one each end a run, since each makes a gap. A blank
-  row doesn't. Only `count` warns of a run, and a summary doesn't record it.
-- Summaries from the first version still read, join and show. They hold no empty rows, so their
-  periods run from reading to reading. That version refuses the summaries that this one writes.
-- Times are kept to the microsecond, and shown in UTC.
+- The period of a summary from the first version runs from reading to reading. That version refuses
+  the summaries that this one writes.
+
+**Wear and life**
 - Wear is added up in floating point, and shown to ten significant digits. A table with a wear
   above 1e280 is refused, so that no total can overflow. A wear below about 1e-308 loses digits, or
-  counts as 0.
-- Blocks and wear tables must be UTF-8, even in the columns that are ignored. A block's row may
-  have at most 1 MiB.
-- A wear table's `up_to` may have at most two decimals.
-- A row's `Added` keeps its precision however large the total is.
+  counts as 0. A row's `Added` keeps its precision however large the total is.
 - `life` refuses what `join` would, then what `wear` would of that join, with the same message and
   exit code. A table whose wear falls is refused last, at the first row where it does.
 - `--before` is from 0 to 1e280, and `--limit` is above 0 and at most 1e280. `--last` is any whole
   number from 1, however large.
 - `Days left` takes the total plus the likely wear to ten significant digits before it's compared
   with the limit. The days come from that sum before it's taken to ten, with the 15 digits that a
-  float holds. If a limit of more than ten digits is only reached by those further digits, 0 days
-  are left.
+  float holds, so very near the limit they can be a day short. If a limit of more than ten digits is
+  only reached by those further digits, 0 days are left.
 - The days are taken to ten significant digits before they're rounded down. So 36500.9 days show as
   36500, with a date. A date after the year 9999 has a year of five digits.
