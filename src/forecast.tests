@@ -53,13 +53,13 @@ test "exactly 7 watched days give a rate, and so does exactly half the time" {
   expect has_rate(1us, 0s) and not has_rate(0s, 0s)
 }
 
-test "thin rows still give a likely wear, and can still use up a pipe" {
+test "thin stages still give a likely wear, and can still use up a pipe" {
   (total, expected) = each((0.5, DaysLeft.unknown), (1.0 - 2e-9, DaysLeft.used_up))
   outlook = Forecast([stage_of(1h, 2h, total)], 1, 1.0)
   expect outlook.likely_in_gaps == 2e-9 and outlook.rate is none and outlook.days_left == expected
 }
 
-test "only the rows that the rate is taken from need enough watched time" {
+test "only the stages that the rate is taken from need enough watched time" {
   stages = [stage_of(0s, 720h), stage_of(48h, 0s)]
   expect Forecast(stages, 1, 1.0).rate is not none and Forecast(stages, 2, 1.0).rate is none
 }

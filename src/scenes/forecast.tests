@@ -51,7 +51,7 @@ test "with no watched time, life makes no estimate" with scenarios {
 }
 
 // January swings every day, and February's sensor dies after its first reading.
-const troubled = Folder {
+const dying_sensor = Folder {
   files: [
     (
       "busy.csv",
@@ -92,7 +92,7 @@ test "one watched hour in a month gives no rate, but nine watched days do" with 
     ("", "0.1816589862, since 2026-01-22T23:00:00Z", "1972, until 2031-07-24"),
   )
 
-  run_in(troubled, () => {
+  run_in(dying_sensor, () => {
     expect run_command("life busy.tch dying.tch --table wear.csv{option}") == printed("""
       Sensor    HP-7
       Period    2026-01-22T23:00:00Z to 2026-02-28T23:00:00Z
